@@ -1,0 +1,4 @@
+# pedigree
+
+A command that computes kinship and inbreeding coefficients from a plant pedigree, as exact
+fractions.
