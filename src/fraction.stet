@@ -1,0 +1,79 @@
+// Exact fractions of any size. Inheritance only ever halves a chance, so every denominator is a
+// power of two, and reducing a fraction takes a shift instead of a greatest common divisor.
+import big { Nat, power }
+import ./ratio { Ratio }
+
+// The number numerator / 2^exponent.
+pub type Fraction { numerator: Nat, exponent: Size }
+  // It's in lowest terms, since 2 is the only prime that can divide the denominator.
+  claim @exponent == 0 or @numerator.value() % 2 == 1
+
+pub spec fn Fraction.value(self) -> Ratio {
+  Ratio { top: @numerator.value(), bottom: power(2, @exponent) }
+}
+
+pub fn Fraction.whole(n: u64) -> Fraction {
+  claim result.value() == ratio.whole(n)
+
+  Fraction { numerator: Nat.from_u64(n), exponent: 0 }
+}
+
+// Returns (a + b) / 2.
+pub fn mean(a: Fraction, b: Fraction) -> Fraction {
+  claim result.value().equals(ratio.mean(a.value(), b.value()))
+
+  if a.exponent < b.exponent { return mean_aligned(b, a) }
+  mean_aligned(a, b)
+}
+
+fn mean_aligned(finer: Fraction, coarser: Fraction) -> Fraction {
+  require finer.exponent >= coarser.exponent
+  claim result.value().equals(ratio.mean(finer.value(), coarser.value()))
+
+  gap = finer.exponent - coarser.exponent
+  sum = finer.numerator.add(coarser.numerator.shl(gap))
+  spec unreduced = Ratio { top: sum.value(), bottom: power(2, finer.exponent + 1) }
+  spec exact = ratio.mean(finer.value(), coarser.value())
+  proof big.exponents_add(2, gap, coarser.exponent)
+  prove unreduced.equals(exact)
+  half = reduced(sum, finer.exponent + 1)
+  proof ratio.equals_is_transitive(half.value(), unreduced, exact)
+  half
+}
+
+// Returns numerator / 2^exponent, in lowest terms.
+fn reduced(take numerator: Nat, exponent: Size) -> Fraction {
+  claim result.value().equals(Ratio { top: (old numerator).value(), bottom: power(2, exponent) })
+
+  var twos: Size = 0
+  while twos < exponent and not numerator.has_bit(twos) {
+    invariant twos <= exponent
+    invariant numerator.value() % power(2, twos) == 0
+
+    proof one_more_factor_of_two(numerator.value(), twos)
+    twos += 1
+  }
+
+  if twos == 0 { return Fraction { numerator, exponent } }
+  proof big.exponents_add(2, twos, exponent - twos)
+  Fraction { numerator: numerator.shr(twos), exponent: exponent - twos }
+}
+
+proof fn one_more_factor_of_two(n: Int, twos: Int) {
+  require n >= 0, twos >= 0, n % power(2, twos) == 0, n / power(2, twos) % 2 == 0
+  claim n % power(2, twos + 1) == 0
+
+  big.division_is_unique(n, power(2, twos + 1), n / power(2, twos) / 2, 0)
+}
+
+// Writes the fraction as in 3/8, or as a whole number if its denominator is 1.
+pub fn Fraction.text(self) -> Text {
+  claim if @value().bottom == 1 {
+    result == decimal(@value().top)
+  } else {
+    result == decimal(@value().top) + ['/'] + decimal(@value().bottom)
+  }
+
+  if @exponent == 0 { return @numerator.decimal() }
+  "{@numerator.decimal()}/{Nat.from_u64(1).shl(@exponent).decimal()}"
+}

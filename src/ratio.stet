@@ -1,0 +1,32 @@
+// Rational numbers as they're taught at school, for claims to use. None of this is built.
+
+// Not reduced, so compare two of them with `equals`.
+pub spec data Ratio { top: Int, bottom: Int }
+
+pub spec fn whole(n: Int) -> Ratio { Ratio { top: n, bottom: 1 } }
+
+pub spec fn Ratio.equals(self, other: Ratio) -> Bool {
+  @bottom > 0 and other.bottom > 0 and @top * other.bottom == other.top * @bottom
+}
+
+// (a + b) / 2
+pub spec fn mean(a: Ratio, b: Ratio) -> Ratio {
+  Ratio { top: a.top * b.bottom + b.top * a.bottom, bottom: 2 * a.bottom * b.bottom }
+}
+
+pub proof fn equals_is_transitive(a: Ratio, b: Ratio, c: Ratio) {
+  require a.equals(b), b.equals(c)
+  claim a.equals(c)
+
+  multiply_both_sides(a.top * b.bottom, b.top * a.bottom, c.bottom)
+  multiply_both_sides(b.top * c.bottom, c.top * b.bottom, a.bottom)
+  scaling_keeps_order(a.top * c.bottom, c.top * a.bottom, b.bottom)
+}
+
+pub proof fn means_of_equals(a: Ratio, b: Ratio, same_a: Ratio, same_b: Ratio) {
+  require a.equals(same_a), b.equals(same_b)
+  claim mean(a, b).equals(mean(same_a, same_b))
+
+  multiply_both_sides(a.top * same_a.bottom, same_a.top * a.bottom, b.bottom * same_b.bottom)
+  multiply_both_sides(b.top * same_b.bottom, same_b.top * b.bottom, a.bottom * same_a.bottom)
+}
