@@ -1,0 +1,93 @@
+// Who came from whom. A Pedigree can't hold a plant that's its own ancestor.
+import graph
+
+// A plant's position in its pedigree's list of origins.
+pub type Plant = Size
+
+pub type Origin = founder | cross(Plant, Plant) | selfing(Plant) | clone(Plant)
+
+// The plants that this one came from directly. A clone's source counts as one.
+pub fn Origin.sources(self) -> List<Plant> {
+  match self {
+    :founder => []
+    :cross(first, second) => [first, second]
+    :selfing(source) | :clone(source) => [source]
+  }
+}
+
+pub fn Origin.comes_from(self, plant: Int) -> Bool {
+  match self {
+    :founder => false
+    :cross(first, second) => plant == first or plant == second
+    :selfing(source) | :clone(source) => plant == source
+  }
+}
+
+// `order` lists the plants with each after its sources, and `rank` gives each one's place in it.
+pub type Pedigree {
+  pub readonly origins: List<Origin>,
+  pub readonly order: List<Plant>,
+  pub readonly rank: List<Size>,
+}
+  where order.size == origins.size,
+    rank.size == origins.size,
+    every plant in 0..rank.size { rank[plant] < order.size and order[rank[plant]] == plant },
+    every plant in 0..rank.size { follows_sources(rank, plant, origins[plant]) }
+
+fn follows_sources(rank: [Size], plant: Plant, origin: Origin) -> Bool {
+  match origin {
+    :founder => true
+    :cross(first, second) => is_before(rank, first, plant) and is_before(rank, second, plant)
+    :selfing(source) | :clone(source) => is_before(rank, source, plant)
+  }
+}
+
+fn is_before(rank: [Size], a: Plant, b: Plant) -> Bool {
+  a < rank.size and b < rank.size and rank[a] < rank[b]
+}
+
+// Each of these plants comes from the next, and the last comes from the first.
+pub data Loop { plants: List<Plant> }
+
+pub fn is_loop(origins: [Origin], plants: [Plant]) -> Bool {
+  plants.size > 0
+    and (plants.all(plant => plant < origins.size))
+    and (every at in 1..plants.size { origins[plants[at - 1]].comes_from(plants[at]) })
+    and origins[plants[plants.size - 1]].comes_from(plants[0])
+}
+
+// Fails with a Loop if a plant is its own ancestor. The origins may be in any order.
+pub fn Pedigree.new(take origins: List<Origin>) -> Pedigree {
+  require origins.all(origin => origin.sources().all(source => source < origins.size))
+  claim if succeeds { result.origins == old origins }
+  claim if fails Loop(found) { is_loop(old origins, found.plants) }
+
+  ancestry = graph.Graph.of(origins, (edges, origin) => {
+    for source in origin.sources() { edges.add(source) }
+  })
+
+  sorted = ancestry.reverse_toposort() catch cycle {
+    plants: List<Plant> = cycle.nodes.map(node => Plant(node))
+    if not is_loop(origins, plants) { panic("a cycle in the graph is a loop of ancestry") }
+    fail Loop { plants }
+  }
+
+  order: List<Plant> = sorted.map(node => Plant(node))
+  var rank = List<Size>.filled(order.size, 0)
+  for place, plant in order { rank[plant] = place }
+  Pedigree { origins, order, rank }
+}
+
+// No plant in a Pedigree is its own ancestor, by a chain of any length.
+pub proof fn has_no_loop(pedigree: Pedigree, plants: [Plant]) {
+  claim not is_loop(pedigree.origins, plants)
+
+  if is_loop(pedigree.origins, plants) { ranks_fall(pedigree, plants, plants.size - 1) }
+}
+
+proof fn ranks_fall(pedigree: Pedigree, plants: [Plant], at: Int) {
+  require is_loop(pedigree.origins, plants), 0 <= at < plants.size
+  claim pedigree.rank[plants[at]] <= pedigree.rank[plants[0]]
+
+  if at > 0 { ranks_fall(pedigree, plants, at - 1) }
+}
