@@ -9,8 +9,15 @@ pub spec fn Ratio.equals(self, other: Ratio) -> Bool {
   @bottom > 0 and other.bottom > 0 and @top * other.bottom == other.top * @bottom
 }
 
+pub spec fn Ratio.is_chance(self) -> Bool { 0 <= @top <= @bottom and @bottom > 0 }
+
 // (a + b) / 2
 pub spec fn mean(a: Ratio, b: Ratio) -> Ratio {
+  claim if a.is_chance() and b.is_chance() { result.is_chance() } by {
+    scaling_keeps_order(a.top, a.bottom, b.bottom)
+    scaling_keeps_order(b.top, b.bottom, a.bottom)
+  }
+
   Ratio { top: a.top * b.bottom + b.top * a.bottom, bottom: 2 * a.bottom * b.bottom }
 }
 
