@@ -1,0 +1,128 @@
+// Works out kinship and inbreeding in one pass from ancestors to descendants, with no recursion.
+import ./fraction { Fraction, mean }
+import ./genetics
+import ./pedigree { Pedigree, Plant }
+import ./plan { Pair }
+import ./ratio
+
+pub fn kinship(tree: Pedigree, a: Plant, b: Plant) -> Fraction {
+  require a < tree.origins.size, b < tree.origins.size
+  claim result.value().equals(genetics.kinship(tree, a, b))
+
+  Table.filled(tree, [Pair.of(tree, a, b)]).kinship(tree, a, b)
+}
+
+// Returns the inbreeding of each of these plants. They share the work on their common ancestors.
+pub fn inbreeding(tree: Pedigree, plants: [Plant]) -> List<Fraction> {
+  require plants.all(plant => plant < tree.origins.size)
+  claim result.size == plants.size
+  claim every at, plant in plants { result[at].value().equals(genetics.inbreeding(tree, plant)) }
+
+  known = Table.filled(tree, plants.map(plant => Pair.of(tree, plant, plant)))
+  plants.map(plant => known.get(tree, Pair { later: plant, earlier: plant }))
+}
+
+// Each plant has a row, sorted by partner, of its kinship with some earlier plants. Where it's its
+// own partner, the cell holds its inbreeding.
+type Table { rows: List<List<Cell>> }
+type Cell { partner: Plant, value: Fraction }
+
+spec fn is_right(tree: Pedigree, plant: Plant, partner: Plant, value: Fraction) -> Bool {
+  plant < tree.origins.size
+    and partner < tree.origins.size
+    and value.value().equals(
+      if plant == partner {
+        genetics.inbreeding(tree, plant)
+      } else {
+        genetics.kinship(tree, plant, partner)
+      }
+    )
+}
+
+spec fn Table.is_right(self, tree: Pedigree) -> Bool {
+  every plant, row in @rows {
+    every cell in row { is_right(tree, plant, cell.partner, cell.value) }
+  }
+}
+
+// Returns a table that has the wanted pairs.
+fn Table.filled(tree: Pedigree, wanted: [Pair]) -> Table {
+  claim result.is_right(tree)
+
+  planned = plan.rows_for(tree, wanted)
+  var known = Table { rows: List.filled(tree.origins.size, List<Cell>()) }
+  for plant in tree.order {
+    invariant known.is_right(tree)
+
+    row = planned[plant].partners.map(partner => {
+      Cell { partner, value: known.work_out(tree, plant, partner) }
+    })
+
+    known.rows[plant] = row
+  }
+
+  known
+}
+
+// Returns the value for a new cell, from the rows of earlier plants.
+fn Table.work_out(self, tree: Pedigree, plant: Plant, partner: Plant) -> Fraction {
+  proved require @is_right(tree)
+  require plant < tree.origins.size, partner < tree.origins.size
+  require tree.rank[partner] <= tree.rank[plant]
+  claim is_right(tree, plant, partner, result)
+
+  if plant == partner {
+    return match tree.origins[plant] {
+      :founder => Fraction.whole(0)
+      :cross(first, second) => @kinship(tree, first, second)
+      :selfing(parent) => @kinship(tree, parent, parent)
+      :clone(source) => @get(tree, Pair { later: source, earlier: source })
+    }
+  }
+
+  match tree.origins[plant] {
+    :founder => Fraction.whole(0)
+    :cross(first, second) => {
+      by_first = @kinship(tree, first, partner)
+      by_second = @kinship(tree, second, partner)
+      value = mean(by_first, by_second)
+      proof ratio.mean_of_equals(
+        value.value(),
+        by_first.value(),
+        by_second.value(),
+        genetics.kinship(tree, first, partner),
+        genetics.kinship(tree, second, partner),
+      )
+      value
+    }
+    :selfing(source) | :clone(source) => @kinship(tree, source, partner)
+  }
+}
+
+fn Table.kinship(self, tree: Pedigree, a: Plant, b: Plant) -> Fraction {
+  proved require @is_right(tree)
+  require a < tree.origins.size, b < tree.origins.size
+  claim result.value().equals(genetics.kinship(tree, a, b))
+
+  stored = @get(tree, Pair.of(tree, a, b))
+  if a != b { return stored }
+  value = mean(Fraction.whole(1), stored)
+  proof ratio.mean_of_equals(
+    value.value(),
+    ratio.whole(1),
+    stored.value(),
+    ratio.whole(1),
+    genetics.inbreeding(tree, a),
+  )
+  value
+}
+
+fn Table.get(self, tree: Pedigree, pair: Pair) -> Fraction {
+  proved require @is_right(tree)
+  claim is_right(tree, pair.later, pair.earlier, result)
+
+  row = @rows[pair.later]
+  cell = row.get(row.partition_point(cell => cell.partner < pair.earlier))
+  if cell is some(found) and found.partner == pair.earlier { return found.value }
+  panic("the plan has every pair that's read")
+}
