@@ -1,0 +1,146 @@
+// Reads a pedigree file, which is CSV with a row for each plant: its name, its origin and its
+// parents. This is the only module that knows plants by name.
+import csv
+import unicode
+import ./pedigree { Origin, Pedigree, Plant }
+
+const unknown_parent = "?"
+
+// `plants` has the listed plants in the file's order. The tree also has an unnamed founder for each
+// unknown parent.
+pub type Records { pub readonly plants: Map<Text, Plant>, pub readonly tree: Pedigree }
+
+pub data Mistake { line: Int, message: Text }
+
+table Kind | parent_count: Size | takes: Str {
+  founder  | 0                  | "no parents"
+  cross    | 2                  | "two parents"
+  selfing  | 1                  | "one parent"
+  clone    | 1                  | "one source"
+}
+
+type Row { line: Int, name: Text, kind: Kind, parents: List<Text> }
+  where parents.size == kind.parent_count
+
+pub fn parse(text: Str) -> Records {
+  rows = read_rows(text)
+  plants = number_plants(rows)
+  origins = find_origins(rows, plants)
+  tree = Pedigree(origins) catch found { fail loop_mistake(rows, found.plants) }
+  Records { plants, tree }
+}
+
+fn read_rows(text: Str) -> List<Row> {
+  var reader = csv.reader(text, ','), rows = List<Row>()
+  while reader.next() catch e { fail Mistake { line: e.line, message: "{e.kind.message()}" } } {
+    var cells: List<Text> = reader.row.map(cell => unicode.trim(cell))
+
+    // A spreadsheet pads short rows, and writes a blank one as commas.
+    while cells.last() == "" { _ = cells.pop() }
+    if cells.is_empty() or (rows.is_empty() and is_header(cells)) { continue }
+    rows.push(read_row(reader.line, cells))
+  }
+
+  rows
+}
+
+fn is_header(cells: [Text]) -> Bool {
+  cells.get(1) is some(title) and title.equals_no_case_ascii("origin")
+}
+
+fn read_row(line: Int, cells: [Text]) -> Row {
+  if cells.any(cell => cell.chars.any(c => c.is_unsafe_to_print())) {
+    fail Mistake { line, message: "a cell has a tab, a line break or another control character" }
+  }
+
+  [name, origin, ..] = cells
+    else fail Mistake { line, message: "expected a plant's name, a comma and its origin" }
+  if name.is_empty() or name == unknown_parent {
+    fail Mistake { line, message: "a plant needs a name, which can't be {unknown_parent}" }
+  }
+
+  kind = Kind.from_name(origin.lower_ascii()) else fail Mistake {
+    line,
+    message: "\"{origin}\" isn't an origin: write founder, cross, selfing or clone",
+  }
+
+  parents = cells[2..]
+  if parents.size > kind.parent_count {
+    fail Mistake { line, message: "a {kind.name} has {kind.takes}" }
+  }
+
+  if parents.size < kind.parent_count or parents.has("") {
+    fail Mistake {
+      line,
+      message: "a {kind.name} needs {kind.takes} (write {unknown_parent} if one is unknown)",
+    }
+  }
+
+  Row { line, name, kind, parents }
+}
+
+// A plant's number is its row's position.
+fn number_plants(rows: [Row]) -> Map<Text, Plant> {
+  claim if succeeds {
+    every at, row in rows { result.get(row.name) == at }
+  }
+
+  var plants = Map<Text, Plant>()
+  for at, row in rows {
+    if plants.get(row.name) is some(first) {
+      fail Mistake {
+        line: row.line,
+        message: "\"{row.name}\" is already listed on line {rows[first].line}",
+      }
+    }
+
+    plants[row.name] = at
+  }
+
+  plants
+}
+
+// Returns each row's origin, and after those a founder for each unknown parent.
+fn find_origins(rows: [Row], plants: Map<Text, Plant>) -> List<Origin> {
+  var origins = List<Origin>.filled(rows.size, :founder)
+  for at, row in rows {
+    var parents = List<Plant>()
+    for name in row.parents {
+      if name == unknown_parent {
+        parents.push(origins.size)
+        origins.push(:founder)
+      } else {
+        parents.push(plants.get(name) else fail unlisted(row, name))
+      }
+    }
+
+    origins[at] = match row.kind {
+      :founder => :founder
+      :cross => :cross(parents[0], parents[1])
+      :selfing => :selfing(parents[0])
+      :clone => :clone(parents[0])
+    }
+  }
+
+  origins
+}
+
+fn unlisted(row: Row, name: Str) -> Mistake {
+  Mistake {
+    line: row.line,
+    message: "\"{name}\" isn't listed (give it a row, or write {unknown_parent} if it's unknown)",
+  }
+}
+
+// An unnamed founder has no parents, so every plant in a loop has a row.
+fn loop_mistake(rows: [Row], plants: [Plant]) -> Mistake {
+  first = rows[plants[0]]
+  var message = "\"{first.name}\" is its own ancestor:"
+  for at, plant in plants {
+    row = rows[plant]
+    source = rows[plants[(at + 1) % plants.size]]
+    message.add("\n  line {row.line}: \"{row.name}\" comes from \"{source.name}\"")
+  }
+
+  Mistake { line: first.line, message }
+}

@@ -1,0 +1,80 @@
+fn mistake_in(text: Str) -> Text {
+  _ = parse(text) catch mistake { return "{mistake.line}: {mistake.message}" }
+  "accepted"
+}
+
+test "each kind of plant is read, and may come before its parents" {
+  records = parse("D,clone,C\nA,founder\nB,selfing,A\nC,cross,A,B")
+  expect records.plants.keys() == ["D", "A", "B", "C"]
+  expect records.tree.origins == [:clone(3), :founder, :selfing(1), :cross(1, 2)]
+}
+
+test "a spreadsheet's export is read" {
+  records = parse(
+    "\u{feff}Plant,Origin,Mother,Father\r\n\"Cox, red\",Founder,,\r\n,,,\r\n\r\n"
+      + " Süße 7 , cross ,\"Cox, red\",\"Cox, red\"\r\n"
+  )
+
+  expect records.plants.keys() == ["Cox, red", "Süße 7"]
+  expect records.tree.origins == [:founder, :cross(0, 0)]
+}
+
+test "each unknown parent is a different founder" {
+  records = parse("A,cross,?,?\nB,selfing,?")
+  expect records.plants.keys() == ["A", "B"]
+  expect records.tree.origins == [:cross(2, 3), :selfing(4), :founder, :founder, :founder]
+}
+
+expect parse("").plants.is_empty()
+expect parse("a,founder\nA,founder").plants.size == 2
+
+test "a malformed row is reported with its line" {
+  expect mistake_in("\n\nA founder") == "3: expected a plant's name, a comma and its origin"
+  expect mistake_in(",founder") == "1: a plant needs a name, which can't be ?"
+  expect mistake_in("?,founder") == "1: a plant needs a name, which can't be ?"
+  expect mistake_in("A,founder\nB,origin")
+    == `2: "origin" isn't an origin: write founder, cross, selfing or clone`
+  expect mistake_in("A,founder,B") == "1: a founder has no parents"
+  expect mistake_in("A,selfing,?,?") == "1: a selfing has one parent"
+  expect mistake_in("A,clone") == "1: a clone needs one source (write ? if one is unknown)"
+  expect mistake_in(each("A,cross,?", "A,cross,,?", "A,cross,?,"))
+    == "1: a cross needs two parents (write ? if one is unknown)"
+  expect mistake_in(each("A\tB,founder", "\"A\nB\",founder", "A,clone,\u{1b}[2J"))
+    == "1: a cell has a tab, a line break or another control character"
+  expect mistake_in("A,founder\n\"B,founder") == "2: a quote isn't closed"
+}
+
+test "a misspelled parent or a repeated name is reported" {
+  expect mistake_in("Gala,founder\nB,selfing,gala")
+    == `2: "gala" isn't listed (give it a row, or write ? if it's unknown)`
+  expect mistake_in("plant,origin\nA,founder\nA,founder") == `3: "A" is already listed on line 2`
+}
+
+test "a loop is shown a step at a time" {
+  expect mistake_in("A,clone,A")
+    == "1: \"A\" is its own ancestor:\n  line 1: \"A\" comes from \"A\""
+  expect mistake_in("X,selfing,A\nA,cross,?,B\nC,selfing,A\nB,clone,C") == """
+    2: "A" is its own ancestor:
+      line 2: "A" comes from "B"
+      line 4: "B" comes from "C"
+      line 3: "C" comes from "A"
+    """
+}
+
+table Word | text: Str {
+  a        | "A"
+  b        | "B"
+  unknown  | "?"
+  blank    | ""
+  quote    | "\""
+}
+
+test "any rows are either all read or reported" (rows: List<(Word, Kind, Word, Word)>) {
+  lines = rows.map(row => "{row.0.text},{row.1.name},{row.2.text},{row.3.text}")
+  records = parse(lines.join("\n")) catch mistake {
+    expect 1 <= mistake.line <= rows.size
+    return
+  }
+
+  expect records.plants.keys() == rows.map(row => "{row.0.text}")
+}
