@@ -72,10 +72,25 @@ pub fn Pedigree.new(take origins: List<Origin>) -> Pedigree {
     fail Loop { plants }
   }
 
-  order: List<Plant> = sorted.map(node => Plant(node))
+  order = as_late_as_possible(origins, sorted.map(node => Plant(node)))
   var rank = List<Size>.filled(order.size, 0)
   for place, plant in order { rank[plant] = place }
   Pedigree { origins, order, rank }
+}
+
+// Reorders plants by how many generations descend from each. Any order with sources first gives the
+// same answers, but kinship is traced back from the later plant. So a founder that's brought into
+// an old line has to come late, or the whole line would be traced to find that the two are
+// unrelated.
+fn as_late_as_possible(origins: [Origin], sources_first: [Plant]) -> List<Plant> {
+  var generations_below = List.filled(origins.size, 0)
+  for plant in reverse sources_first {
+    for source in origins[plant].sources() {
+      generations_below[source] = max(generations_below[source], generations_below[plant] + 1)
+    }
+  }
+
+  sources_first.sorted_by(plant => -generations_below[plant])
 }
 
 // No plant in a Pedigree is its own ancestor, by a chain of any length.
