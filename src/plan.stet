@@ -13,23 +13,32 @@ pub fn Pair.of(tree: Pedigree, a: Plant, b: Plant) -> Pair {
   }
 }
 
-// The pairs in which one plant is the later. `partners` has the earlier ones, sorted by number.
-pub data Row { partners: List<Plant> = [] }
+// The pairs in which one plant is the later. Its partners are the earlier ones, sorted by number.
+pub data Row {
+  partners: List<Plant> = [],
+  wanted: List<Plant> = [],        // The partners that were asked for, and so are kept to the end
+  last_to_read: List<Plant> = [],  // The plants whose rows no later row reads
+}
 
 // Returns a Row for each plant.
 pub fn rows_for(tree: Pedigree, wanted: [Pair]) -> List<Row> {
   var rows = List.filled(tree.origins.size, Row {})
-  for pair in wanted { rows[pair.later].partners.push(pair.earlier) }
+  var has_reader = List.filled(tree.origins.size, false)
+  for pair in wanted { rows[pair.later].wanted.push(pair.earlier) }
 
-  // A pair only depends on earlier rows, so going backward finds each row complete.
+  // A pair only depends on earlier rows, so going backward finds each row complete, and meets each
+  // row's last reader first.
   for plant in reverse tree.order {
-    var partners = replace(edit rows[plant].partners, [])
-    partners.sort()
-    partners.dedup()
-    partners.shrink_to_fit()
+    sort_without_repeats(edit rows[plant].wanted)
+    var partners = rows[plant].partners + rows[plant].wanted
+    sort_without_repeats(edit partners)
     for partner in partners {
       for_each_input(tree, Pair { later: plant, earlier: partner }, input => {
         rows[input.later].partners.push(input.earlier)
+        if not has_reader[input.later] {
+          has_reader[input.later] = true
+          rows[plant].last_to_read.push(input.later)
+        }
       })
     }
 
@@ -37,6 +46,12 @@ pub fn rows_for(tree: Pedigree, wanted: [Pair]) -> List<Row> {
   }
 
   rows
+}
+
+fn sort_without_repeats(edit plants: List<Plant>) {
+  plants.sort()
+  plants.dedup()
+  plants.shrink_to_fit()
 }
 
 // Visits the pairs that this one is worked out from.
@@ -59,4 +74,10 @@ test "only the pairs that an answer depends on are planned" {
   tree = Pedigree([:founder, :selfing(0), :selfing(1), :selfing(2), :founder])
   rows = rows_for(tree, [Pair.of(tree, 1, 2), Pair.of(tree, 2, 1)])
   expect rows.map(row => row.partners) == [[0], [1], [1], [], []]
+}
+
+test "a row can be dropped after the last row that reads it" {
+  tree = Pedigree([:founder, :selfing(0), :selfing(1), :clone(1), :cross(2, 3)])
+  rows = rows_for(tree, [Pair.of(tree, 4, 4)])
+  expect rows.map(row => row.last_to_read) == [[], [0], [1], [2], [3]]
 }

@@ -22,10 +22,13 @@ pub fn inbreeding(tree: Pedigree, plants: [Plant]) -> List<Fraction> {
   plants.map(plant => known.get(tree, Pair { later: plant, earlier: plant }))
 }
 
-// Each plant has a row, sorted by partner, of its kinship with some earlier plants. Where it's its
-// own partner, the cell holds its inbreeding.
-type Table { rows: List<List<Cell>> }
-type Cell { partner: Plant, value: Fraction }
+type Table { rows: List<Row> }
+
+// One plant's kinship with each of its partners, which are earlier plants, sorted by number. Where
+// it's its own partner, the value is its inbreeding. Two lists are searched faster than one of
+// pairs.
+type Row { partners: List<Plant> = [], values: List<Fraction> = [] }
+  where partners.size == values.size
 
 spec fn is_right(tree: Pedigree, plant: Plant, partner: Plant, value: Fraction) -> Bool {
   plant < tree.origins.size
@@ -41,7 +44,7 @@ spec fn is_right(tree: Pedigree, plant: Plant, partner: Plant, value: Fraction) 
 
 spec fn Table.is_right(self, tree: Pedigree) -> Bool {
   every plant, row in @rows {
-    every cell in row { is_right(tree, plant, cell.partner, cell.value) }
+    every at, partner in row.partners { is_right(tree, plant, partner, row.values[at]) }
   }
 }
 
@@ -49,22 +52,29 @@ spec fn Table.is_right(self, tree: Pedigree) -> Bool {
 fn Table.filled(tree: Pedigree, wanted: [Pair]) -> Table {
   claim result.is_right(tree)
 
-  planned = plan.rows_for(tree, wanted)
-  var known = Table { rows: List.filled(tree.origins.size, List<Cell>()) }
+  var planned = plan.rows_for(tree, wanted)
+  var known = Table { rows: List.filled(tree.origins.size, Row {}) }
   for plant in tree.order {
     invariant known.is_right(tree)
 
-    row = planned[plant].partners.map(partner => {
-      Cell { partner, value: known.work_out(tree, plant, partner) }
-    })
+    partners = replace(edit planned[plant].partners, [])
+    values = partners.map(partner => known.work_out(tree, plant, partner))
+    known.rows[plant] = Row { partners, values }
 
-    known.rows[plant] = row
+    // Numbers grow with each generation, so keeping every row would take quadratic memory.
+    for done in planned[plant].last_to_read {
+      invariant known.is_right(tree)
+
+      kept = planned[done].wanted
+      kept_values = kept.map(partner => known.get(tree, Pair { later: done, earlier: partner }))
+      known.rows[done] = Row { partners: kept, values: kept_values }
+    }
   }
 
   known
 }
 
-// Returns the value for a new cell, from the rows of earlier plants.
+// Returns the value for one pair, from the rows of earlier plants.
 fn Table.work_out(self, tree: Pedigree, plant: Plant, partner: Plant) -> Fraction {
   proved require @is_right(tree)
   require plant < tree.origins.size, partner < tree.origins.size
@@ -122,7 +132,7 @@ fn Table.get(self, tree: Pedigree, pair: Pair) -> Fraction {
   claim is_right(tree, pair.later, pair.earlier, result)
 
   row = @rows[pair.later]
-  cell = row.get(row.partition_point(cell => cell.partner < pair.earlier))
-  if cell is some(found) and found.partner == pair.earlier { return found.value }
-  panic("the plan has every pair that's read")
+  at = row.partners.partition_point(partner => partner < pair.earlier)
+  if row.partners.get(at) != pair.earlier { panic("the plan has every pair that's read") }
+  row.values[at]
 }

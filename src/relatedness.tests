@@ -134,3 +134,65 @@ test "every answer matches the model, in whatever order the plants are listed" (
     }
   }
 }
+
+// ## Larger pedigrees
+// The proofs don't show that the plan keeps every pair that's read, so this asks about a few plants
+// of a tangled pedigree, and compares with a full table that drops nothing.
+
+fn tangled(edit rng: random.Rng, size: Size) -> List<Origin> {
+  var origins: List<Origin> = [:founder]
+  reach = 1 + rng.below(size)
+  for n in 1..size {
+    a = n - 1 - rng.below(min(n, reach))
+    b = n - 1 - rng.below(min(n, reach))
+    origins.push(match rng.below(8) {
+      0 => :founder
+      1 => :clone(a)
+      2 | 3 => :selfing(a)
+      else => :cross(a, b)
+    })
+  }
+
+  origins
+}
+
+// The full table's unit. A path through 30 plants halves it fewer than 60 times, so it stays exact.
+const certain = 1 << 60
+
+fn full_table(origins: [Origin]) -> List<List<Int>> {
+  var shared = List.filled(origins.size, List.filled(origins.size, 0))
+  for plant, origin in origins {
+    for other in 0..plant {
+      shared[plant][other] = match origin {
+        :founder => 0
+        :cross(a, b) => (shared[a][other] + shared[b][other]) / 2
+        :selfing(a) | :clone(a) => shared[a][other]
+      }
+
+      shared[other][plant] = shared[plant][other]
+    }
+
+    shared[plant][plant] = match origin {
+      :founder => certain / 2
+      :cross(a, b) => (certain + shared[a][b]) / 2
+      :selfing(a) => (certain + shared[a][a]) / 2
+      :clone(a) => shared[a][a]
+    }
+  }
+
+  shared
+}
+
+test "a few questions about a larger pedigree match the full table" (seed: u64, picks: List<u8>) {
+  var rng = random.new(seed)
+  origins = tangled(edit rng, 30)
+  expected = full_table(origins)
+  tree = Pedigree(origins)
+  plants: List<Plant> = picks.first_items(6).map(pick => Plant(pick) % origins.size)
+  for at, value in inbreeding(tree, plants) {
+    a = plants[at]
+    b = rng.below(origins.size)
+    expect value.text() == chance(2 * expected[a][a] - certain, certain)
+    expect kinship(tree, a, b).text() == chance(expected[a][b], certain)
+  }
+}
