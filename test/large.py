@@ -1,0 +1,92 @@
+#!/usr/bin/env python3
+# Runs the built program, $PROGRAM, on deep and wide pedigrees whose answers are known in closed form.
+import os
+import subprocess
+import sys
+from fractions import Fraction
+
+if hasattr(sys, "set_int_max_str_digits"):
+    sys.set_int_max_str_digits(0)
+
+
+def run(rows, command, *plants):
+    with open("plants.csv", "w") as file:
+        file.write("\n".join(rows))
+    arguments = [os.environ["PROGRAM"], command, "plants.csv", *plants]
+    return subprocess.run(arguments, capture_output=True, text=True, timeout=30)
+
+
+def expect_output(name, result, expected):
+    assert result.returncode == 0, f"{name}: exit code {result.returncode}: {result.stderr[:200]}"
+    assert result.stdout == expected, f"{name}: wrong answer: {result.stdout[:200]}"
+
+
+def line_of(origin, size):
+    return [f"p{n},{origin},p{n - 1}" for n in range(1, size + 1)]
+
+
+def selfing():
+    n = 100_000
+    rows = ["p0,founder"] + line_of("selfing", n)
+    expected = f"p{n}\t{1 - Fraction(1, 2**n)}\n"
+    expect_output("selfing", run(rows, "inbreeding", f"p{n}"), expected)
+    expect_output("selfing, listed backward", run(rows[::-1], "inbreeding", f"p{n}"), expected)
+    expect_output("selfing, end to end", run(rows, "kinship", "p0", f"p{n}"), "1/2\n")
+
+
+def clones():
+    n = 100_000
+    rows = ["p0,selfing,?"] + line_of("clone", n) + [f"twins,cross,p{n},p{n // 2}"]
+    expected = "".join(f"p{i}\t1/2\n" for i in range(n + 1)) + "twins\t3/4\n"
+    expect_output("clones", run(rows, "inbreeding"), expected)
+
+
+# Every generation doubles the paths to the founders. 1 - F is a Fibonacci number over a power of 2.
+def full_siblings():
+    n = 50_000
+    rows = ["a0,founder", "b0,founder"]
+    rows += [f"{name}{i},cross,a{i - 1},b{i - 1}" for i in range(1, n + 1) for name in "ab"]
+    previous, fibonacci = 1, 1
+    for _ in range(n):
+        previous, fibonacci = fibonacci, previous + fibonacci
+    expected = f"a{n}\t{1 - Fraction(fibonacci, 2**n)}\n"
+    expect_output("full siblings", run(rows, "inbreeding", f"a{n}"), expected)
+
+
+def new_founder_in_each_generation():
+    n = 50_000
+    rows = [f"f{i},founder" for i in range(1, n + 1)] + ["p0,founder"]
+    rows += [f"p{i},cross,p{i - 1},f{i}" for i in range(1, n + 1)]
+    expected = "".join(f"{row.split(',')[0]}\t0\n" for row in rows)
+    expect_output("new founders", run(rows, "inbreeding"), expected)
+    expect_output("new founders", run(rows, "kinship", "p0", f"p{n}"), f"1/{2 ** (n + 1)}\n")
+
+
+def many_selfed_lines():
+    lines, generations = 10_000, 8
+    rows, expected = ["F1,cross,?,?"], ["F1\t0\n"]
+    for line in range(lines):
+        parent = "F1"
+        for generation in range(1, generations + 1):
+            name = f"L{line}-{generation}"
+            rows.append(f"{name},selfing,{parent}")
+            expected.append(f"{name}\t{1 - Fraction(1, 2**generation)}\n")
+            parent = name
+    expect_output("selfed lines", run(rows, "inbreeding"), "".join(expected))
+
+
+def long_loop():
+    n = 100_000
+    result = run([f"p0,clone,p{n}"] + line_of("selfing", n), "inbreeding")
+    expected = ['pedigree: plants.csv:1: "p0" is its own ancestor:', f'  line 1: "p0" comes from "p{n}"']
+    expected += [f'  line {i + 1}: "p{i}" comes from "p{i - 1}"' for i in range(n, 0, -1)]
+    assert (result.returncode, result.stdout) == (1, ""), "long loop: not rejected"
+    assert result.stderr.splitlines() == expected, f"long loop: {result.stderr[:200]}"
+
+
+selfing()
+clones()
+full_siblings()
+new_founder_in_each_generation()
+many_selfed_lines()
+long_loop()
