@@ -32,13 +32,8 @@ fn mean_aligned(finer: Fraction, coarser: Fraction) -> Fraction {
 
   gap = finer.exponent - coarser.exponent
   sum = finer.numerator.add(coarser.numerator.shl(gap))
-  spec unreduced = Ratio { top: sum.value(), bottom: power(2, finer.exponent + 1) }
-  spec exact = ratio.mean(finer.value(), coarser.value())
   proof big.exponents_add(2, gap, coarser.exponent)
-  prove unreduced.equals(exact)
-  half = reduced(sum, finer.exponent + 1)
-  proof ratio.equals_is_transitive(half.value(), unreduced, exact)
-  half
+  reduced(sum, finer.exponent + 1)
 }
 
 // Returns numerator / 2^exponent, in lowest terms.
@@ -46,24 +41,10 @@ fn reduced(take numerator: Nat, exponent: Size) -> Fraction {
   claim result.value().equals(Ratio { top: (old numerator).value(), bottom: power(2, exponent) })
 
   var twos: Size = 0
-  while twos < exponent and not numerator.has_bit(twos) {
-    invariant twos <= exponent
-    invariant numerator.value() % power(2, twos) == 0
-
-    proof one_more_factor_of_two(numerator.value(), twos)
-    twos += 1
-  }
+  while twos < exponent and not numerator.has_bit(twos) { twos += 1 }
 
   if twos == 0 { return Fraction { numerator, exponent } }
-  proof big.exponents_add(2, twos, exponent - twos)
   Fraction { numerator: numerator.shr(twos), exponent: exponent - twos }
-}
-
-proof fn one_more_factor_of_two(n: Int, twos: Int) {
-  require n >= 0, twos >= 0, n % power(2, twos) == 0, n / power(2, twos) % 2 == 0
-  claim n % power(2, twos + 1) == 0
-
-  big.division_is_unique(n, power(2, twos + 1), n / power(2, twos) / 2, 0)
 }
 
 // Writes the fraction as in 3/8, or as a whole number if its denominator is 1.

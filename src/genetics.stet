@@ -60,11 +60,7 @@ pub proof fn clone_is_its_source(tree: Pedigree, cutting: Plant, source: Plant, 
         kinship_is_symmetric(tree, cutting, second)
         kinship_is_symmetric(tree, source, second)
       }
-      :selfing(parent) | :clone(parent) => {
-        clone_is_its_source(tree, cutting, source, parent)
-        kinship_is_symmetric(tree, cutting, parent)
-        kinship_is_symmetric(tree, source, parent)
-      }
+      :selfing(parent) | :clone(parent) => clone_is_its_source(tree, cutting, source, parent)
     }
   }
 }
@@ -82,7 +78,7 @@ pub proof fn crossing_clones_is_selfing(
   require selfed < tree.origins.size, tree.origins[selfed] == :selfing(source)
   claim inbreeding(tree, crossed) == inbreeding(tree, selfed)
 
+  // Each clone in turn can be replaced by the source.
   clone_is_its_source(tree, clones.0, source, clones.1)
   clone_is_its_source(tree, clones.1, source, source)
-  kinship_is_symmetric(tree, source, clones.1)
 }

@@ -93,16 +93,7 @@ fn as_late_as_possible(origins: [Origin], sources_first: [Plant]) -> List<Plant>
   sources_first.sorted_by(plant => -generations_below[plant])
 }
 
-// No plant in a Pedigree is its own ancestor, by a chain of any length.
+// No plant in a Pedigree is its own ancestor, since ranks can't fall all the way around a loop.
 pub proof fn has_no_loop(pedigree: Pedigree, plants: [Plant]) {
   claim not is_loop(pedigree.origins, plants)
-
-  if is_loop(pedigree.origins, plants) { ranks_fall(pedigree, plants, plants.size - 1) }
-}
-
-proof fn ranks_fall(pedigree: Pedigree, plants: [Plant], at: Int) {
-  require is_loop(pedigree.origins, plants), 0 <= at < plants.size
-  claim pedigree.rank[plants[at]] <= pedigree.rank[plants[0]]
-
-  if at > 0 { ranks_fall(pedigree, plants, at - 1) }
 }

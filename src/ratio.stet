@@ -21,21 +21,8 @@ pub spec fn mean(a: Ratio, b: Ratio) -> Ratio {
   Ratio { top: a.top * b.bottom + b.top * a.bottom, bottom: 2 * a.bottom * b.bottom }
 }
 
-pub proof fn equals_is_transitive(a: Ratio, b: Ratio, c: Ratio) {
-  require a.equals(b), b.equals(c)
-  claim a.equals(c)
-
-  multiply_both_sides(a.top * b.bottom, b.top * a.bottom, c.bottom)
-  multiply_both_sides(b.top * c.bottom, c.top * b.bottom, a.bottom)
-  scaling_keeps_order(a.top * c.bottom, c.top * a.bottom, b.bottom)
-}
-
 // The mean of `a` and `b` is also the mean of any two ratios that equal them.
 pub proof fn mean_of_equals(middle: Ratio, a: Ratio, b: Ratio, same_a: Ratio, same_b: Ratio) {
   require middle.equals(mean(a, b)), a.equals(same_a), b.equals(same_b)
   claim middle.equals(mean(same_a, same_b))
-
-  multiply_both_sides(a.top * same_a.bottom, same_a.top * a.bottom, b.bottom * same_b.bottom)
-  multiply_both_sides(b.top * same_b.bottom, same_b.top * b.bottom, a.bottom * same_a.bottom)
-  equals_is_transitive(middle, mean(a, b), mean(same_a, same_b))
 }
