@@ -16,3 +16,16 @@
    never turns into a wrong number.
 6. The order of my file's lines doesn't change any answer.
 7. A deep pedigree doesn't hang or crash the command.
+
+## Other rules
+- The whole file has to be valid, even the part that a question doesn't touch. Only the first
+  mistake or loop that's found is reported, and then no answers are printed.
+- A cross of a plant with itself is allowed, and is the same as a selfing.
+- A plant's kinship with itself is (1 + its inbreeding) / 2, since the same copy can be drawn twice.
+- A clone has its source's inbreeding. A selfing of `?` has 1/2, and a clone of `?` has 0.
+- Zero is printed as `0`, not `0/1`.
+- In the file, spaces around a cell, empty cells at the end of a row and blank rows are ignored, and
+  an origin may be in either case. There are no comments, and no extra columns.
+- A name can't be empty or `?`, or hold a tab, a line break or another control character. On the
+  command line, one that starts with a dash goes after `--`.
+- An empty file is a pedigree with no plants.
