@@ -1,0 +1,101 @@
+// Drawn pedigrees, and slow models of their answers, which several files of tests share.
+import random
+import ./pedigree { Origin }
+
+// ## A model that takes the spec at its word
+// It doesn't use the recurrence. It labels the founders' gene copies, passes them down in every
+// possible way, and counts how often two copies have the same label.
+
+pub type Pick = Int where 0 <= it < 8
+pub type Event = found | cross(Pick, Pick) | self_pollinate(Pick) | cut(Pick)
+
+// Each plant comes from earlier ones. The model's work grows fourfold with each seedling, so any
+// after the fifth become clones.
+pub fn grow(events: [Event]) -> List<Origin> {
+  var origins: List<Origin> = [:founder], seedlings = 0
+  for event in events.first_items(8) {
+    n = origins.size
+    if event is :cross(_, _) | :self_pollinate(_) { seedlings += 1 }
+    origins.push(match event {
+      :found => :founder
+      :cross(a, b) if seedlings <= 5 => :cross(a % n, b % n)
+      :self_pollinate(a) if seedlings <= 5 => :selfing(a % n)
+      :cut(a) | :cross(a, _) | :self_pollinate(a) => :clone(a % n)
+    })
+  }
+
+  origins
+}
+
+// Returns each plant's two gene copies. Each bit of `coins` says which copy one parent passes on.
+fn drop_genes(origins: [Origin], coins: Int) -> List<[Int; 2]> {
+  var genes = List<[Int; 2]>(), left = coins
+  for plant, origin in origins {
+    genes.push(match origin {
+      :founder => [2 * plant, 2 * plant + 1]
+      :cross(a, b) => [genes[a][left % 2], genes[b][left / 2 % 2]]
+      :selfing(a) => [genes[a][left % 2], genes[a][left / 2 % 2]]
+      :clone(a) => genes[a]
+    })
+
+    if origin is :cross(_, _) | :selfing(_) { left /= 4 }
+  }
+
+  genes
+}
+
+pub fn every_inheritance(origins: [Origin]) -> List<List<[Int; 2]>> {
+  seedlings = origins.count(origin => origin is :cross(_, _) | :selfing(_))
+  List.filled_by(1 << (2 * seedlings), coins => drop_genes(origins, coins))
+}
+
+pub fn chance(hits: Int, total: Int) -> Text {
+  common = hits.gcd(total)
+  if hits == 0 { "0" } else { "{hits / common}/{total / common}" }
+}
+
+// ## Larger pedigrees
+
+pub fn tangled(edit rng: random.Rng, size: Size) -> List<Origin> {
+  var origins: List<Origin> = [:founder]
+  reach = 1 + rng.below(size)
+  for n in 1..size {
+    a = n - 1 - rng.below(min(n, reach))
+    b = n - 1 - rng.below(min(n, reach))
+    origins.push(match rng.below(8) {
+      0 => :founder
+      1 => :clone(a)
+      2 | 3 => :selfing(a)
+      else => :cross(a, b)
+    })
+  }
+
+  origins
+}
+
+// The full table's unit. A path through 30 plants halves it fewer than 60 times, so it stays exact.
+pub const certain = 1 << 60
+
+pub fn full_table(origins: [Origin]) -> List<List<Int>> {
+  var shared = List.filled(origins.size, List.filled(origins.size, 0))
+  for plant, origin in origins {
+    for other in 0..plant {
+      shared[plant][other] = match origin {
+        :founder => 0
+        :cross(a, b) => (shared[a][other] + shared[b][other]) / 2
+        :selfing(a) | :clone(a) => shared[a][other]
+      }
+
+      shared[other][plant] = shared[plant][other]
+    }
+
+    shared[plant][plant] = match origin {
+      :founder => certain / 2
+      :cross(a, b) => (certain + shared[a][b]) / 2
+      :selfing(a) => (certain + shared[a][a]) / 2
+      :clone(a) => shared[a][a]
+    }
+  }
+
+  shared
+}
