@@ -1,5 +1,9 @@
 // These tests run the real main on a simulated machine.
+import random
 import server/scenarios { CommandResult, run_command }
+import ./models { Event, certain, chance }
+import ./pedigree { Origin }
+import ./sheets { Entry }
 
 const orchard = """
   plant,origin,parent 1,parent 2
@@ -72,5 +76,103 @@ test "a failed run prints no answers" with scenarios {
 test "the help shows the file's layout" with scenarios {
   with_tool(() => {
     expect run_command("--help").stdout.contains("NAME,cross,PARENT,PARENT")
+  })
+}
+
+// ## Drawn pedigrees, written as files
+
+// Checks every plant's inbreeding and a few kinships, for the pedigree in a shuffled file.
+fn expect_answers(
+  edit rng: random.Rng,
+  origins: [Origin],
+  inbreeding: fn(Int) -> Text,
+  kinship: fn(Int, Int) -> Text,
+) {
+  listed = sheets.entries_for(edit rng, origins)
+  input = sheets.write(edit rng, listed.map(((_, entry)) => entry)).text
+  lines = listed.map(((plant, entry)) => "{entry.name}\t{inbreeding(plant)}\n")
+  expect run_command("inbreeding -", input) == printed(lines.join(""))
+
+  for _ in 0..3 {
+    first = rng.below(listed.size)
+    second = rng.below(listed.size)
+    names = "'{listed[first].1.name}' '{listed[second].1.name}'"
+    expect run_command("inbreeding - -- {names}", input) == printed(lines[first] + lines[second])
+    expect run_command("kinship - -- {names}", input)
+      == printed("{kinship(listed[first].0, listed[second].0)}\n")
+  }
+}
+
+test "a small file's answers match a count of its inheritances" (events: List<Event>, seed: u64)
+    with scenarios {
+  origins = models.grow(events)
+  outcomes = models.every_inheritance(origins)
+  with_tool(() => {
+    var rng = random.new(seed)
+    expect_answers(
+      edit rng,
+      origins,
+      plant => models.counted_inbreeding(outcomes, plant),
+      (a, b) => models.counted_kinship(outcomes, a, b),
+    )
+  })
+}
+
+test "a larger file's answers match the full table" (seed: u64) with scenarios {
+  with_tool(() => {
+    var rng = random.new(seed)
+    origins = models.tangled(edit rng, 30)
+    shared = models.full_table(origins)
+    expect_answers(
+      edit rng,
+      origins,
+      plant => chance(2 * shared[plant][plant] - certain, certain),
+      (a, b) => chance(shared[a][b], certain),
+    )
+  })
+}
+
+fn drawn_entries(edit rng: random.Rng) -> List<Entry> {
+  size = Size(1 + rng.below(20))
+  origins = models.tangled(edit rng, size)
+  sheets.entries_for(edit rng, origins).map(((_, entry)) => entry)
+}
+
+// Both commands have to refuse, whichever plant they're asked about.
+fn expect_mistake(sheet: sheets.Sheet, asked: Str, line: Int, message: Str) {
+  expected = refused(1, "standard input:{line}: {message}")
+  expect run_command("inbreeding -", input: sheet.text) == expected
+  expect run_command("kinship - -- '{asked}' '{asked}'", input: sheet.text) == expected
+}
+
+test "a plant that's listed twice is reported, wherever its rows are" (seed: u64) with scenarios {
+  with_tool(() => {
+    var rng = random.new(seed)
+    var entries = drawn_entries(edit rng)
+    name = copy entries[rng.below(entries.size)].name
+    repeat = Entry { ..entries[rng.below(entries.size)], name }
+    entries.insert(rng.below(entries.size + 1), repeat)
+    first = entries.find_where(entry => entry.name == name) else panic("it's listed")
+    second = entries.find_last_where(entry => entry.name == name) else panic("it's listed")
+
+    sheet = sheets.write(edit rng, entries)
+    message = "\"{name}\" is already listed on line {sheet.lines[first]}"
+    expect_mistake(sheet, entries[0].name, sheet.lines[second], message)
+  })
+}
+
+test "a misspelled parent is reported, wherever it is" (seed: u64) with scenarios {
+  with_tool(() => {
+    var rng = random.new(seed)
+    var entries = drawn_entries(edit rng)
+    at = rng.below(entries.size)
+    if entries[at].parents.is_empty() { return }
+    slot = rng.below(entries[at].parents.size)
+    typo = "{entries[at].parents[slot]}?"
+    entries[at].parents[slot] = typo
+
+    sheet = sheets.write(edit rng, entries)
+    message = "\"{typo}\" isn't listed (give it a row, or write ? if it's unknown)"
+    expect_mistake(sheet, entries[0].name, sheet.lines[at], message)
   })
 }

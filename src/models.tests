@@ -54,6 +54,15 @@ pub fn chance(hits: Int, total: Int) -> Text {
   if hits == 0 { "0" } else { "{hits / common}/{total / common}" }
 }
 
+pub fn counted_inbreeding(outcomes: [List<[Int; 2]>], plant: Int) -> Text {
+  chance(outcomes.count(genes => genes[plant][0] == genes[plant][1]), outcomes.size)
+}
+
+pub fn counted_kinship(outcomes: [List<[Int; 2]>], a: Int, b: Int) -> Text {
+  hits = outcomes.sum(genes => genes[a].sum(gene => genes[b].count(other => other == gene)))
+  chance(hits, 4 * outcomes.size)
+}
+
 // ## Larger pedigrees
 
 pub fn tangled(edit rng: random.Rng, size: Size) -> List<Origin> {

@@ -75,11 +75,9 @@ test "every answer matches the model, in whatever order the plants are listed" (
   tree = Pedigree(renumbered(origins, number))
 
   for a, value in inbreeding(tree, number) {
-    expect value.text()
-      == chance(outcomes.count(genes => genes[a][0] == genes[a][1]), outcomes.size)
+    expect value.text() == models.counted_inbreeding(outcomes, a)
     for b in 0..origins.size {
-      hits = outcomes.sum(genes => genes[a].sum(gene => genes[b].count(other => other == gene)))
-      expect kinship(tree, number[a], number[b]).text() == chance(hits, 4 * outcomes.size)
+      expect kinship(tree, number[a], number[b]).text() == models.counted_kinship(outcomes, a, b)
     }
   }
 }

@@ -1,0 +1,78 @@
+// Writes drawn pedigrees out as files, in all the ways that README.md and NOTES.md allow.
+import random
+import ./pedigree { Origin }
+
+pub data Entry { name: Text, origin: Text, parents: List<Text> }
+
+// A file's text, and the line that each of its entries is on.
+pub data Sheet { text: Text, lines: List<Int> }
+
+// Names that differ only in case, that need quotes, or that look like something else.
+const stems: List<Text> = ["p", "P", "Cox, red ", "the \"big\" ", "Süße ", "?", "-", "origin"]
+
+pub fn name_of(plant: Int) -> Text { "{stems[plant % stems.size]}{plant / stems.size}" }
+
+fn describe(origin: Origin) -> (Text, List<Int>) {
+  match origin {
+    :founder => ("founder", [])
+    :cross(a, b) => ("cross", [a, b])
+    :selfing(a) => ("selfing", [a])
+    :clone(a) => ("clone", [a])
+  }
+}
+
+// Returns each listed plant with its entry, in a random order. A founder that's named just once as
+// a parent may become a `?`. Another may be written as coming from unknown plants, which leaves it
+// unrelated and not inbred only if no two `?` are the same plant.
+pub fn entries_for(edit rng: random.Rng, origins: [Origin]) -> List<(Int, Entry)> {
+  uses = origins.flat_map(origin => describe(origin).1)
+  var is_unknown = List<Bool>()
+  for plant, origin in origins {
+    is_unknown.push(
+      origin is :founder and uses.count(used => used == plant) == 1 and rng.chance(0.7)
+    )
+  }
+
+  var listed = List<(Int, Entry)>()
+  for plant, origin in origins {
+    if is_unknown[plant] { continue }
+    (word, sources) = describe(origin)
+    name = name_of(plant)
+    parents: List<Text> =
+      sources.map(source => if is_unknown[source] { "?" } else { name_of(source) })
+    listed.push(
+      (
+        plant,
+        match (origin, rng.below(3)) {
+          (:founder, 0) => Entry { name, origin: "cross", parents: ["?", "?"] }
+          (:founder, 1) => Entry { name, origin: "clone", parents: ["?"] }
+          else => Entry { name, origin: word, parents }
+        },
+      )
+    )
+  }
+
+  rng.shuffle(edit listed)
+  listed
+}
+
+fn cell(edit rng: random.Rng, text: Str) -> Text {
+  if text.has(',') or text.has('"') or rng.chance(0.2) { return "\"{text.replace("\"", "\"\"")}\"" }
+  "{" ".repeat(rng.below(2))}{text}{" ".repeat(rng.below(2))}"
+}
+
+pub fn write(edit rng: random.Rng, entries: [Entry]) -> Sheet {
+  var rows = List<Text>(), lines = List<Int>()
+  if rng.chance(0.5) { rows.push("Plant,Origin,Mother,Father") }
+  for entry in entries {
+    while rng.chance(0.2) { rows.push(",".repeat(rng.below(4))) }
+    origin = if rng.chance(0.2) { entry.origin.upper_ascii() } else { entry.origin }
+    var cells: List<Text> = [cell(edit rng, entry.name), cell(edit rng, origin)]
+    for parent in entry.parents { cells.push(cell(edit rng, parent)) }
+    rows.push(cells.join(",") + ",".repeat(rng.below(3)))
+    lines.push(rows.size)
+  }
+
+  if rng.chance(0.5) { rows.push("") }
+  Sheet { text: rows.join(if rng.chance(0.5) { "\r\n" } else { "\n" }), lines }
+}
