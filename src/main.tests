@@ -176,3 +176,58 @@ test "a misspelled parent is reported, wherever it is" (seed: u64) with scenario
     expect_mistake(sheet, entries[0].name, sheet.lines[at], message)
   })
 }
+
+// Strikes out the plants that have no parent left, again and again. Only a loop outlasts that.
+fn has_loop(entries: [Entry]) -> Bool {
+  var left = copy entries
+  for _ in entries {
+    names = left.map(entry => entry.name)
+    left.retain(entry => entry.parents.any(parent => names.has(parent)))
+  }
+
+  not left.is_empty()
+}
+
+// Follows the message's line numbers through the file, and works out from them what it has to say.
+fn expect_real_loop(entries: [Entry], sheet: sheets.Sheet, result: CommandResult) {
+  steps = result.stderr.lines()[1..].map(step => {
+    line = step.trim_prefix("  line ").cut(':').0.to_int() else panic("no line in {step}")
+    sheet.lines.find(line) else panic("no plant is on line {line}")
+  })
+
+  expect Set.of(steps).size == steps.size
+  first = steps[0]
+  var message =
+    "standard input:{sheet.lines[first]}: \"{entries[first].name}\" is its own ancestor:"
+  for at, step in steps {
+    parent = entries[steps.get(at + 1) else first].name
+    expect entries[step].parents.has(parent)
+    message.add("\n  line {sheet.lines[step]}: \"{entries[step].name}\" comes from \"{parent}\"")
+  }
+
+  expect result == refused(1, message)
+}
+
+test "a file with swapped parents is rejected just if it has a loop, and that loop is shown" (
+  seed: u64,
+) with scenarios {
+  with_tool(() => {
+    var rng = random.new(seed)
+    var entries = drawn_entries(edit rng)
+    names = entries.map(entry => entry.name)
+    for edit entry in entries {
+      for edit parent in entry.parents {
+        if rng.chance(0.15) { parent = names[rng.below(names.size)] }
+      }
+    }
+
+    sheet = sheets.write(edit rng, entries)
+    result = run_command("inbreeding -", input: sheet.text)
+    if has_loop(entries) {
+      expect_real_loop(entries, sheet, result)
+      expect run_command("kinship - -- '{names[0]}' '{names[0]}'", input: sheet.text) == result
+    } else {
+      expect result.exit_code == 0 and result.stdout.lines().size == entries.size
+    }
+  })
+}
