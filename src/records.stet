@@ -31,7 +31,8 @@ pub fn parse(text: Str) -> Records {
 }
 
 fn read_rows(text: Str) -> List<Row> {
-  var reader = csv.reader(text, ','), rows = List<Row>()
+  strict = csv.repair(text, ',', csv.Leniency { trim_around_quotes: true })
+  var reader = csv.reader(strict, ','), rows = List<Row>()
   while reader.next() catch e { fail Mistake { line: e.line, message: "{e.kind.message()}" } } {
     var cells: List<Text> = reader.row.map(cell => unicode.trim(cell))
 

@@ -19,6 +19,12 @@ test "a spreadsheet's export is read" {
   expect records.tree.origins == [:founder, :cross(0, 0)]
 }
 
+test "spaces around a quoted cell are ignored" {
+  records = parse(" \"Cox, red\" , founder\nB, cross, \"Cox, red\", ?")
+  expect records.plants.keys() == ["Cox, red", "B"]
+  expect records.tree.origins == [:founder, :cross(0, 2), :founder]
+}
+
 test "each unknown parent is a different founder" {
   records = parse("A,cross,?,?\nB,selfing,?")
   expect records.plants.keys() == ["A", "B"]

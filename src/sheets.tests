@@ -57,8 +57,9 @@ pub fn entries_for(edit rng: random.Rng, origins: [Origin]) -> List<(Int, Entry)
 }
 
 fn cell(edit rng: random.Rng, text: Str) -> Text {
-  if text.has(',') or text.has('"') or rng.chance(0.2) { return "\"{text.replace("\"", "\"\"")}\"" }
-  "{" ".repeat(rng.below(2))}{text}{" ".repeat(rng.below(2))}"
+  is_quoted = text.has(',') or text.has('"') or rng.chance(0.2)
+  written: Text = if is_quoted { "\"{text.replace("\"", "\"\"")}\"" } else { text }
+  "{" ".repeat(rng.below(2))}{written}{" ".repeat(rng.below(2))}"
 }
 
 pub fn write(edit rng: random.Rng, entries: [Entry]) -> Sheet {
