@@ -27,7 +27,7 @@ It's CSV in UTF-8, as a spreadsheet exports it, with a row for each plant, in an
 - Write `?` for an unknown parent. Each `?` is a different, unrelated founder, so if two plants share
   an unknown parent, give it a name and a `founder` row. Any other parent needs a row of its own.
 - Names are case-sensitive, and may have spaces. Put double quotes around one that has a comma.
-- A header is optional, and is known by `origin` in its second column.
+- The first row may be a header, which is known by `origin` in its second column.
 
 A plant that's its own ancestor is rejected, with the loop:
 

@@ -32,14 +32,15 @@ pub fn parse(text: Str) -> Records {
 
 fn read_rows(text: Str) -> List<Row> {
   strict = csv.repair(text, ',', csv.Leniency { trim_around_quotes: true })
-  var reader = csv.reader(strict, ','), rows = List<Row>()
+  var reader = csv.reader(strict, ','), rows = List<Row>(), is_first = true
   while reader.next() catch e { fail Mistake { line: e.line, message: "{e.kind.message()}" } } {
     var cells: List<Text> = reader.row.map(cell => unicode.trim(cell))
 
     // A spreadsheet pads short rows, and writes a blank one as commas.
     while cells.last() == "" { _ = cells.pop() }
-    if cells.is_empty() or (rows.is_empty() and is_header(cells)) { continue }
-    rows.push(read_row(reader.line, cells))
+    if cells.is_empty() { continue }
+    if not (is_first and is_header(cells)) { rows.push(read_row(reader.line, cells)) }
+    is_first = false
   }
 
   rows

@@ -50,6 +50,12 @@ test "a malformed row is reported with its line" {
   expect mistake_in("A,founder\n\"B,founder") == "2: a quote isn't closed"
 }
 
+test "only the first row that isn't blank can be a header" {
+  expect mistake_in("\n,,\nplant,origin\nA,founder") == "accepted"
+  expect mistake_in("plant,origin\nGala,origin\nA,founder")
+    == `2: "origin" isn't an origin: write founder, cross, selfing or clone`
+}
+
 test "a misspelled parent or a repeated name is reported" {
   expect mistake_in("Gala,founder\nB,selfing,gala")
     == `2: "gala" isn't listed (give it a row, or write ? if it's unknown)`
