@@ -4,6 +4,10 @@
 - SPEC.md doesn't say whether founders are inbred. They're taken not to be, as is usual, so a
   founder's kinship with itself is 1/2. A variety that's already a pure line can't be declared as
   one, and can only be approached by listing its generations of selfing.
+- Does rule 7 have to cover a pedigree that's both deep and wide? One that keeps crossing back to
+  thousands of old plants can take quadratic time and memory, and some tens of thousands of them can
+  exhaust the memory (README.md, Speed). It's attempted anyway, and not refused, since SPEC.md gives
+  no limit.
 
 ## Rules that must always hold
 1. The kinship that I'm given is the chance that a gene copy drawn from each plant descends from the

@@ -41,10 +41,24 @@ command line or a file that can't be read.
 
 ## Speed
 Only the pairs of plants that an answer depends on are worked out, once each, and their numbers are
-dropped after their last use. The last of 100,000 generations of selfing takes 0.2 s and 30 MB. The
-cost grows with the square of the number of plants that interbreed in a generation. With random
-crosses, every plant's inbreeding takes 3 s for 1,000 generations of 100 plants, and 16 s for 30
-generations of 1,000, each in under 400 MB.
+dropped after their last use. Many pairs with no founder in common are skipped. At worst, the work is
+the number of plants times the number that are *in use* at once, and a number can grow by a bit or
+two with each generation. A plant is in use from its first offspring to its last, so a pedigree with
+only two plants in each generation is still wide if it comes back to thousands of old ones.
+
+| Pedigree | Question | Time | Memory |
+|-|-|-|-|
+| 100,000 generations of selfing | the last one's inbreeding | 0.1 s | 35 MB |
+| 40,000 generations of selfing | every inbreeding | 6 s | 220 MB |
+| 1,000 generations of 100 random crosses | every inbreeding | 2 s | 370 MB |
+| 30 generations of 1,000 random crosses | every inbreeding | 6 s | 320 MB |
+| two lines that take in the same 100,000 founders, in opposite orders | every inbreeding | 0.3 s | 110 MB |
+| the same, with 8,000 founders | the kinship of the lines' ends | 2 s | 260 MB |
+| the same, with 32,000 founders in a random order | every inbreeding | 9 s | 1.4 GB |
+| the same, with 8,000 half siblings in place of founders | every inbreeding | 17 s | 2.6 GB |
+
+The last three take about four times the time and memory at twice the size, as does printing every
+generation of a selfed line. The command sets no limit, so a large enough one runs out of memory.
 
 ## What's proved
 Once the file has been read into a pedigree:

@@ -40,6 +40,27 @@ pub proof fn kinship_is_symmetric(tree: Pedigree, a: Plant, b: Plant) {
   claim kinship(tree, a, b) == kinship(tree, b, a)
 }
 
+// Plants whose spans don't overlap have no kinship.
+pub proof fn apart_means_unrelated(tree: Pedigree, a: Plant, b: Plant) {
+  decreases (tree.rank[a] + tree.rank[b], if tree.rank[a] < tree.rank[b] { 1 } else { 0 })
+  require a < tree.origins.size, b < tree.origins.size
+  require not tree.may_be_related(a, b)
+  claim kinship(tree, a, b).top == 0
+
+  if tree.rank[a] < tree.rank[b] {
+    apart_means_unrelated(tree, b, a)
+  } else {
+    match tree.origins[a] {
+      :founder => {}
+      :cross(first, second) => {
+        apart_means_unrelated(tree, first, b)
+        apart_means_unrelated(tree, second, b)
+      }
+      :selfing(source) | :clone(source) => apart_means_unrelated(tree, source, b)
+    }
+  }
+}
+
 // A clone has its source's kinship with every plant, even with the source or with itself.
 pub proof fn clone_is_its_source(tree: Pedigree, cutting: Plant, source: Plant, other: Plant) {
   decreases tree.rank[other]

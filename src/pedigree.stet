@@ -1,5 +1,6 @@
 // Who came from whom. A Pedigree can't hold a plant that's its own ancestor.
 import graph
+import ./spans { Span }
 
 // A plant's position in its pedigree's list of origins.
 pub type Plant = Size
@@ -28,11 +29,26 @@ pub type Pedigree {
   pub readonly origins: List<Origin>,
   pub readonly order: List<Plant>,
   pub readonly rank: List<Size>,
+  pub readonly spans: List<Span>,
 }
   where order.size == origins.size,
     rank.size == origins.size,
+    spans.size == origins.size,
     every plant in 0..rank.size { rank[plant] < order.size and order[rank[plant]] == plant },
-    every plant in 0..rank.size { follows_sources(rank, plant, origins[plant]) }
+    every plant in 0..rank.size { follows_sources(rank, plant, origins[plant]) },
+    every plant in 0..rank.size { holds_sources(spans, plant, origins[plant]) }
+
+// If this is false, the two have no founder in common.
+pub fn Pedigree.may_be_related(self, a: Plant, b: Plant) -> Bool { @spans[a].overlaps(@spans[b]) }
+
+fn holds_sources(spans: [Span], plant: Plant, origin: Origin) -> Bool {
+  span = spans[plant]
+  span.low <= span.high and match origin {
+    :founder => true
+    :cross(first, second) => span.holds(spans[first]) and span.holds(spans[second])
+    :selfing(source) | :clone(source) => span.holds(spans[source])
+  }
+}
 
 fn follows_sources(rank: [Size], plant: Plant, origin: Origin) -> Bool {
   match origin {
@@ -75,7 +91,7 @@ pub fn Pedigree.new(take origins: List<Origin>) -> Pedigree {
   order = as_late_as_possible(origins, sorted.map(node => Plant(node)))
   var rank = List<Size>.filled(order.size, 0)
   for place, plant in order { rank[plant] = place }
-  Pedigree { origins, order, rank }
+  Pedigree { origins, order, rank, spans: spans.find(origins, ancestry, order) }
 }
 
 // Reorders plants by how many generations descend from each. Any order with sources first gives the

@@ -1,6 +1,6 @@
 // Finds the pairs of plants that some answers depend on, so that each is worked out just once and
 // no others are. A mistake here can make relatedness.stet panic, but can't change an answer.
-import ./pedigree { Pedigree, Plant }
+import ./pedigree { Origin, Pedigree, Plant }
 
 // Two plants, by their order in the pedigree. They may be the same one.
 pub data Pair { later: Plant, earlier: Plant }
@@ -59,15 +59,33 @@ fn for_each_input(tree: Pedigree, pair: Pair, visit: fn(Pair)) {
   is_one_plant = pair.later == pair.earlier
   match tree.origins[pair.later] {
     :founder => {}
-    :cross(first, second) if is_one_plant => visit(Pair.of(tree, first, second))
+    :cross(first, second) if is_one_plant => visit_if_related(tree, first, second, visit)
     :cross(first, second) => {
-      visit(Pair.of(tree, first, pair.earlier))
-      visit(Pair.of(tree, second, pair.earlier))
+      visit_if_related(tree, first, pair.earlier, visit)
+      visit_if_related(tree, second, pair.earlier, visit)
     }
     :selfing(source) | :clone(source) => {
-      visit(Pair.of(tree, source, if is_one_plant { source } else { pair.earlier }))
+      visit_if_related(tree, source, if is_one_plant { source } else { pair.earlier }, visit)
     }
   }
+}
+
+fn visit_if_related(tree: Pedigree, a: Plant, b: Plant, visit: fn(Pair)) {
+  if tree.may_be_related(a, b) { visit(Pair.of(tree, a, b)) }
+}
+
+// Two lines take in the same founders, in opposite orders.
+test "a cross of unrelated parents isn't traced back" {
+  n = 50
+  var origins = List<Origin>.filled(n + 2, :founder), a: Plant = n, b: Plant = n + 1
+  for founder in 0..n {
+    origins.append([:cross(a, founder), :cross(n - 1 - founder, b)])
+    (a, b) = (origins.size - 2, origins.size - 1)
+  }
+
+  tree = Pedigree(origins)
+  rows = rows_for(tree, tree.order.map(plant => Pair.of(tree, plant, plant)))
+  expect rows.sum(row => row.partners.size) == origins.size
 }
 
 test "only the pairs that an answer depends on are planned" {

@@ -114,6 +114,11 @@ fn Table.kinship(self, tree: Pedigree, a: Plant, b: Plant) -> Fraction {
   require a < tree.origins.size, b < tree.origins.size
   claim result.value().equals(genetics.kinship(tree, a, b))
 
+  if not tree.may_be_related(a, b) {
+    proof genetics.apart_means_unrelated(tree, a, b)
+    return Fraction.whole(0)
+  }
+
   stored = @get(tree, Pair.of(tree, a, b))
   if a != b { return stored }
   value = mean(Fraction.whole(1), stored)

@@ -1,6 +1,7 @@
 #!/usr/bin/env python3
 # Runs the built program, $PROGRAM, on deep and wide pedigrees whose answers are known in closed form.
 import os
+import random
 import subprocess
 import sys
 from fractions import Fraction
@@ -62,6 +63,17 @@ def new_founder_in_each_generation():
     expect_output("new founders", run(rows, "kinship", "p0", f"p{n}"), f"1/{2 ** (n + 1)}\n")
 
 
+# Both lines use every founder, so no founder can come late in the order.
+def two_lines_that_share_their_founders():
+    n = 50_000
+    rows = ["a0,founder", "b0,founder"] + [f"f{i},founder" for i in range(1, n + 1)]
+    rows += [f"a{i},cross,a{i - 1},f{i}" for i in range(1, n + 1)]
+    rows += [f"b{i},cross,f{n + 1 - i},b{i - 1}" for i in range(1, n + 1)]
+    for listed in rows, rows[::-1], random.Random(1).sample(rows, len(rows)):
+        expected = "".join(f"{row.split(',')[0]}\t0\n" for row in listed)
+        expect_output("shared founders", run(listed, "inbreeding"), expected)
+
+
 def many_selfed_lines():
     lines, generations = 10_000, 8
     rows, expected = ["F1,cross,?,?"], ["F1\t0\n"]
@@ -88,5 +100,6 @@ selfing()
 clones()
 full_siblings()
 new_founder_in_each_generation()
+two_lines_that_share_their_founders()
 many_selfed_lines()
 long_loop()
