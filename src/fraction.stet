@@ -4,7 +4,7 @@ import big { Nat, power }
 import ./ratio { Ratio }
 
 // The number numerator / 2^exponent.
-pub type Fraction { numerator: Nat, exponent: Size }
+pub type Fraction { numerator: Nat, pub readonly exponent: Size }
   // It's in lowest terms, since 2 is the only prime that can divide the denominator.
   claim @exponent == 0 or @numerator.value() % 2 == 1
 
@@ -13,7 +13,7 @@ pub spec fn Fraction.value(self) -> Ratio {
 }
 
 pub fn Fraction.whole(n: u64) -> Fraction {
-  claim result.value() == ratio.whole(n)
+  claim result.value() == ratio.whole(n) and result.exponent == 0
 
   Fraction { numerator: Nat.from_u64(n), exponent: 0 }
 }
@@ -21,6 +21,7 @@ pub fn Fraction.whole(n: u64) -> Fraction {
 // Returns (a + b) / 2.
 pub fn mean(a: Fraction, b: Fraction) -> Fraction {
   claim result.value().equals(ratio.mean(a.value(), b.value()))
+  claim result.exponent <= max(a.exponent, b.exponent) + 1
 
   if a.exponent < b.exponent { return mean_aligned(b, a) }
   mean_aligned(a, b)
@@ -29,6 +30,7 @@ pub fn mean(a: Fraction, b: Fraction) -> Fraction {
 fn mean_aligned(finer: Fraction, coarser: Fraction) -> Fraction {
   require finer.exponent >= coarser.exponent
   claim result.value().equals(ratio.mean(finer.value(), coarser.value()))
+  claim result.exponent <= finer.exponent + 1
 
   gap = finer.exponent - coarser.exponent
   sum = finer.numerator.add(coarser.numerator.shl(gap))
@@ -39,6 +41,7 @@ fn mean_aligned(finer: Fraction, coarser: Fraction) -> Fraction {
 // Returns numerator / 2^exponent, in lowest terms.
 fn reduced(take numerator: Nat, exponent: Size) -> Fraction {
   claim result.value().equals(Ratio { top: (old numerator).value(), bottom: power(2, exponent) })
+  claim result.exponent <= exponent
 
   var twos: Size = 0
   while twos < exponent and not numerator.has_bit(twos) { twos += 1 }

@@ -35,6 +35,7 @@ pub type Pedigree {
     rank.size == origins.size,
     spans.size == origins.size,
     every plant in 0..rank.size { rank[plant] < order.size and order[rank[plant]] == plant },
+    every place, plant in order { plant < rank.size and rank[plant] == place },
     every plant in 0..rank.size { follows_sources(rank, plant, origins[plant]) },
     every plant in 0..rank.size { holds_sources(spans, plant, origins[plant]) }
 

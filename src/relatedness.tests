@@ -82,8 +82,8 @@ test "every answer matches the model, in whatever order the plants are listed" (
   }
 }
 
-// The proofs don't show that the plan keeps every pair that's read, so this asks about a few plants
-// of a tangled pedigree, and compares with a full table that drops nothing.
+// This asks about a few plants of a tangled pedigree, and compares with a full table that skips and
+// drops nothing.
 test "a few questions about a larger pedigree match the full table" (seed: u64, picks: List<u8>) {
   var rng = random.new(seed)
   origins = tangled(edit rng, 30)
