@@ -51,7 +51,7 @@ only two plants in each generation is still wide if it comes back to thousands o
 | 100,000 generations of selfing | the last one's inbreeding | 0.1 s | 35 MB |
 | 40,000 generations of selfing | every inbreeding | 6 s | 220 MB |
 | 1,000 generations of 100 random crosses | every inbreeding | 2 s | 370 MB |
-| 30 generations of 1,000 random crosses | every inbreeding | 6 s | 320 MB |
+| 30 generations of 1,000 random crosses | every inbreeding | 8 s | 320 MB |
 | two lines that take in the same 100,000 founders, in opposite orders | every inbreeding | 0.3 s | 110 MB |
 | the same, with 8,000 founders | the kinship of the lines' ends | 2 s | 260 MB |
 | the same, with 32,000 founders in a random order | every inbreeding | 9 s | 1.4 GB |

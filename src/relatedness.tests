@@ -48,6 +48,13 @@ test "repeated crossing of full siblings gives Wright's series" {
     == ["0", "0", "1/4", "3/8", "1/2", "19/32", "43/64"]
 }
 
+// The proofs would allow a table that kept everything, and so ran out of memory on a deep pedigree.
+test "only the wanted numbers are left in the table" {
+  tree = Pedigree([:founder, :selfing(0), :selfing(1), :clone(2), :cross(2, 3)])
+  known = Table.filled(tree, [Pair.of(tree, 1, 1), Pair.of(tree, 4, 4)])
+  expect known.rows.map(row => row.partners) == [[], [1], [], [], [4]]
+}
+
 // Renumbers the plants, so that `plant` becomes `number[plant]`.
 fn renumbered(origins: [Origin], number: [Plant]) -> List<Origin> {
   var moved = List<Origin>.filled(origins.size, :founder)

@@ -1,5 +1,6 @@
 #!/usr/bin/env python3
-# Runs the built program, $PROGRAM, on deep and wide pedigrees whose answers are known in closed form.
+# Runs the built program, $PROGRAM, on deep and wide pedigrees whose answers are known in closed form,
+# and on drawn ones that are compared with a full table.
 import os
 import random
 import subprocess
@@ -87,6 +88,44 @@ def many_selfed_lines():
     expect_output("selfed lines", run(rows, "inbreeding"), "".join(expected))
 
 
+# Returns the rows of a random pedigree, and the kinship of every two plants as a multiple of 1 / one.
+def tangled(draw, size, reach):
+    one = 4**size
+    rows, table = [], []
+    for n in range(size):
+        origin = draw.choice(["founder", "clone", "selfing"] + ["cross"] * 7) if n else "founder"
+        a, b = (n - 1 - draw.randrange(max(1, min(n, reach))) for _ in range(2))
+        parents = {"founder": [], "cross": [a, b]}.get(origin, [a])
+        rows.append(",".join([f"p{n}", origin] + [f"p{parent}" for parent in parents]))
+        if origin == "founder":
+            shared = [0] * n + [one // 2]
+        else:
+            first, second = table[parents[0]], table[parents[-1]]
+            shared = [(x + y) // 2 for x, y in zip(first, second)]
+            shared.append(first[a] if origin == "clone" else (one + first[parents[-1]]) // 2)
+        for other in range(n):
+            table[other].append(shared[other])
+        table.append(shared)
+    return rows, table, one
+
+
+def drawn_pedigrees():
+    size = 600
+    for reach in 3, 10, 50, size:
+        draw = random.Random(reach)
+        rows, table, one = tangled(draw, size, reach)
+        lines = [f"p{n}\t{Fraction(2 * table[n][n] - one, one)}\n" for n in range(size)]
+        order = draw.sample(range(size), size)
+        rows = [rows[n] for n in order]
+        name = f"drawn, with reach {reach}"
+        expect_output(name, run(rows, "inbreeding"), "".join(lines[n] for n in order))
+        for _ in range(20):
+            a, b = draw.randrange(size), draw.randrange(size)
+            expect_output(name, run(rows, "inbreeding", f"p{a}", f"p{b}"), lines[a] + lines[b])
+            expected = f"{Fraction(table[a][b], one)}\n"
+            expect_output(name, run(rows, "kinship", f"p{a}", f"p{b}"), expected)
+
+
 def long_loop():
     n = 100_000
     result = run([f"p0,clone,p{n}"] + line_of("selfing", n), "inbreeding")
@@ -102,4 +141,5 @@ full_siblings()
 new_founder_in_each_generation()
 two_lines_that_share_their_founders()
 many_selfed_lines()
+drawn_pedigrees()
 long_loop()
