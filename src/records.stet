@@ -1,5 +1,7 @@
 // Reads a pedigree file, which is CSV with a row for each plant: its name, its origin and its
 // parents. This is the only module that knows plants by name.
+part meaning
+
 import csv
 import unicode
 import ./pedigree { Origin, Pedigree, Plant }
@@ -20,14 +22,31 @@ table Kind | parent_count: Size | takes: Str {
 }
 
 type Row { line: Int, name: Text, kind: Kind, parents: List<Text> }
-  where parents.size == kind.parent_count
+  where parents.size == kind.parent_count, name != unknown_parent
 
 pub fn parse(text: Str) -> Records {
-  rows = read_rows(text)
+  claim if read_rows(text) returns rows {
+    fails == has_mistake(rows) and if succeeds { result.is_faithful_to(rows) }
+  }
+
+  claim if read_rows(text) fails _ { fails }
+
+  assemble(read_rows(text))
+}
+
+fn assemble(rows: [Row]) -> Records {
+  claim if succeeds { result.is_faithful_to(rows) }
+  claim fails == has_mistake(rows)
+
   plants = number_plants(rows)
   origins = find_origins(rows, plants)
   tree = Pedigree(origins) catch found { fail loop_mistake(rows, found.plants) }
-  Records { plants, tree }
+  listed = Records { plants, tree }
+  prove every steps: List<Plant> { not is_loop_of_rows(rows, steps) } by {
+    faithful_has_no_loop(listed, rows, steps)
+  }
+
+  listed
 }
 
 fn read_rows(text: Str) -> List<Row> {
@@ -83,12 +102,13 @@ fn read_row(line: Int, cells: [Text]) -> Row {
 
 // A plant's number is its row's position.
 fn number_plants(rows: [Row]) -> Map<Text, Plant> {
-  claim if succeeds {
-    every at, row in rows { result.get(row.name) == at }
-  }
+  claim if succeeds { is_numbering(rows, result) }
+  claim fails == has_repeat(rows)
 
   var plants = Map<Text, Plant>()
   for at, row in rows {
+    invariant is_numbering(rows[..at], plants)
+
     if plants.get(row.name) is some(first) {
       fail Mistake {
         line: row.line,
@@ -104,10 +124,28 @@ fn number_plants(rows: [Row]) -> Map<Text, Plant> {
 
 // Returns each row's origin, and after those a founder for each unknown parent.
 fn find_origins(rows: [Row], plants: Map<Text, Plant>) -> List<Origin> {
+  proved require is_numbering(rows, plants)
+  claim if succeeds { are_origins(rows, result) }
+  claim fails == has_unlisted(rows)
+
   var origins = List<Origin>.filled(rows.size, :founder)
   for at, row in rows {
+    invariant origins.size == next_unknown(rows, at)
+    invariant every done in 0..at { says(rows, done, origins[done]) }
+    invariant every plant in rows.size..origins.size { origins[plant] is :founder }
+    invariant not any done in rows[..at] {
+      any name in done.parents { is_unlisted(rows, name) }
+    }
+
     var parents = List<Plant>()
-    for name in row.parents {
+    for column, name in row.parents {
+      invariant origins.size
+        == next_unknown(rows, at) + row.parents[..column].count(each => each == unknown_parent)
+      invariant every done in 0..at { says(rows, done, origins[done]) }
+      invariant every plant in rows.size..origins.size { origins[plant] is :founder }
+      invariant parents.size == column
+      invariant every done in 0..column { is_parent(rows, at, done, parents[done]) }
+
       if name == unknown_parent {
         parents.push(origins.size)
         origins.push(:founder)

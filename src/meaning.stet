@@ -1,0 +1,120 @@
+// What a file's rows mean, for the claims in records.stet. None of this is built.
+part of records
+
+// The plants are the rows, in order, and the tree has what each row says and nothing else.
+spec fn Records.is_faithful_to(self, rows: [Row]) -> Bool {
+  is_numbering(rows, @plants) and are_origins(rows, @tree.origins)
+}
+
+spec fn is_numbering(rows: [Row], plants: Map<Text, Plant>) -> Bool {
+  plants.size == rows.size
+    and (every at, row in rows {
+      plants.entry_list()[at].key == row.name and plants.get(row.name) == at
+    })
+    and every name, plant in plants { plant < rows.size and rows[plant].name == name }
+}
+
+spec fn are_origins(rows: [Row], origins: [Origin]) -> Bool {
+  origins.size == next_unknown(rows, rows.size)
+    and (every at in 0..rows.size { says(rows, at, origins[at]) })
+    and every plant in rows.size..origins.size { origins[plant] is :founder }
+}
+
+// The unnamed founders are numbered after the rows, in the order that their `?` are written. This
+// is the number of the first one from row `at` on.
+spec fn next_unknown(rows: [Row], at: Int) -> Int {
+  require 0 <= at <= rows.size
+  claim result >= rows.size
+
+  rows.size + rows[..at].sum(row => row.parents.count(name => name == unknown_parent))
+}
+
+spec fn says(rows: [Row], at: Int, origin: Origin) -> Bool {
+  require 0 <= at < rows.size
+
+  match origin {
+    :founder => rows[at].kind is :founder
+    :cross(first, second) =>
+      rows[at].kind is :cross and is_parent(rows, at, 0, first) and is_parent(rows, at, 1, second)
+    :selfing(parent) => rows[at].kind is :selfing and is_parent(rows, at, 0, parent)
+    :clone(source) => rows[at].kind is :clone and is_parent(rows, at, 0, source)
+  }
+}
+
+// Whether `plant` is the one that row `at` means by its parent in `column`.
+spec fn is_parent(rows: [Row], at: Int, column: Int, plant: Plant) -> Bool {
+  require 0 <= at < rows.size, 0 <= column < rows[at].parents.size
+
+  parents = rows[at].parents
+  if parents[column] == unknown_parent {
+    plant == next_unknown(rows, at) + parents[..column].count(name => name == unknown_parent)
+  } else {
+    plant < rows.size and rows[plant].name == parents[column]
+  }
+}
+
+spec fn has_repeat(rows: [Row]) -> Bool {
+  any later in 0..rows.size {
+    any earlier in 0..later { rows[earlier].name == rows[later].name }
+  }
+}
+
+spec fn is_unlisted(rows: [Row], name: Str) -> Bool {
+  name != unknown_parent and every row in rows { row.name != name }
+}
+
+spec fn has_unlisted(rows: [Row]) -> Bool {
+  any row in rows {
+    any name in row.parents { is_unlisted(rows, name) }
+  }
+}
+
+// Each of these rows names the next as a parent, and the last names the first.
+spec fn is_loop_of_rows(rows: [Row], steps: [Plant]) -> Bool {
+  steps.size > 0 and (every step in steps { step < rows.size }) and every at, step in steps {
+    rows[step].parents.has(rows[steps[if at + 1 < steps.size { at + 1 } else { 0 }]].name)
+  }
+}
+
+spec fn has_mistake(rows: [Row]) -> Bool {
+  has_repeat(rows) or has_unlisted(rows) or any steps: List<Plant> { is_loop_of_rows(rows, steps) }
+}
+
+// Each `?` is a founder with no row, and no other parent anywhere in the file is the same plant.
+pub proof fn unknown_is_its_own_founder(
+  rows: [Row],
+  origins: [Origin],
+  unknown: (Size, Size),
+  other: (Size, Size),
+  plant: Plant,
+) {
+  require are_origins(rows, origins)
+  require unknown.0 < rows.size, unknown.1 < rows[unknown.0].parents.size
+  require other.0 < rows.size, other.1 < rows[other.0].parents.size, other != unknown
+  require rows[unknown.0].parents[unknown.1] == unknown_parent
+  require is_parent(rows, unknown.0, unknown.1, plant)
+  claim rows.size <= plant < origins.size and origins[plant] is :founder
+  claim not is_parent(rows, other.0, other.1, plant)
+}
+
+// A loop among the rows would be one in the tree, which can't have any.
+proof fn faithful_has_no_loop(listed: Records, rows: [Row], steps: [Plant]) {
+  require listed.is_faithful_to(rows), steps.size <= Size.max_items()
+  claim not is_loop_of_rows(rows, steps)
+
+  if is_loop_of_rows(rows, steps) {
+    origins = listed.tree.origins
+    prove every at in 1..steps.size { origins[steps[at - 1]].comes_from(steps[at]) } by {
+      named_parent_is_source(listed, rows, steps[at - 1], steps[at])
+    }
+
+    named_parent_is_source(listed, rows, steps[steps.size - 1], steps[0])
+    pedigree.has_no_loop(listed.tree, steps)
+  }
+}
+
+proof fn named_parent_is_source(listed: Records, rows: [Row], child: Plant, parent: Plant) {
+  require listed.is_faithful_to(rows), child < rows.size, parent < rows.size
+  require rows[child].parents.has(rows[parent].name)
+  claim listed.tree.origins[child].comes_from(parent)
+}
