@@ -71,13 +71,66 @@ spec fn has_unlisted(rows: [Row]) -> Bool {
 
 // Each of these rows names the next as a parent, and the last names the first.
 spec fn is_loop_of_rows(rows: [Row], steps: [Plant]) -> Bool {
-  steps.size > 0 and (every step in steps { step < rows.size }) and every at, step in steps {
-    rows[step].parents.has(rows[steps[if at + 1 < steps.size { at + 1 } else { 0 }]].name)
-  }
+  steps.size > 0
+    and (every step in steps { step < rows.size })
+    and every at, step in steps { rows[step].parents.has(rows[step_after(steps, at)].name) }
+}
+
+spec fn step_after(steps: [Plant], at: Int) -> Plant {
+  require 0 <= at < steps.size
+
+  steps[if at + 1 < steps.size { at + 1 } else { 0 }]
 }
 
 spec fn has_mistake(rows: [Row]) -> Bool {
   has_repeat(rows) or has_unlisted(rows) or any steps: List<Plant> { is_loop_of_rows(rows, steps) }
+}
+
+// Whether the message is about a mistake that the rows really have, and gives its lines.
+spec fn is_true_of(rows: [Row], mistake: Mistake) -> Bool {
+  reports_repeat(rows, mistake) or reports_unlisted(rows, mistake) or any steps: List<Plant> {
+    is_loop_of_rows(rows, steps) and shows_loop(rows, steps, mistake)
+  }
+}
+
+spec fn reports_repeat(rows: [Row], mistake: Mistake) -> Bool {
+  any later, row in rows {
+    any earlier in 0..later {
+      rows[earlier].name == row.name
+        and mistake.line == row.line
+        and mistake.message == "\"{row.name}\" is already listed on line {rows[earlier].line}"
+    }
+  }
+}
+
+spec fn reports_unlisted(rows: [Row], mistake: Mistake) -> Bool {
+  any row in rows {
+    any name in row.parents {
+      is_unlisted(rows, name)
+        and mistake.line == row.line
+        and mistake.message.starts_with("\"{name}\" isn't listed")
+    }
+  }
+}
+
+spec fn shows_loop(rows: [Row], steps: [Plant], mistake: Mistake) -> Bool {
+  require steps.size > 0, every step in steps { step < rows.size }
+
+  mistake.line == rows[steps[0]].line and mistake.message == loop_text(rows, steps, steps.size)
+}
+
+// The message's heading, and its lines for the first `count` steps.
+spec fn loop_text(rows: [Row], steps: [Plant], count: Int) -> [u8] {
+  require steps.size > 0, 0 <= count <= steps.size, every step in steps { step < rows.size }
+
+  if count == 0 {
+    return "\"{rows[steps[0]].name}\" is its own ancestor:".bytes
+  }
+
+  child = rows[steps[count - 1]]
+  parent = rows[step_after(steps, count - 1)]
+  loop_text(rows, steps, count - 1)
+    + "\n  line {child.line}: \"{child.name}\" comes from \"{parent.name}\"".bytes
 }
 
 // Each `?` is a founder with no row, and no other parent anywhere in the file is the same plant.

@@ -29,6 +29,10 @@ pub fn parse(text: Str) -> Records {
     fails == has_mistake(rows) and if succeeds { result.is_faithful_to(rows) }
   }
 
+  claim if read_rows(text) returns rows {
+    if fails Mistake(mistake) { is_true_of(rows, mistake) }
+  }
+
   claim if read_rows(text) fails _ { fails }
 
   assemble(read_rows(text))
@@ -37,6 +41,7 @@ pub fn parse(text: Str) -> Records {
 fn assemble(rows: [Row]) -> Records {
   claim if succeeds { result.is_faithful_to(rows) }
   claim fails == has_mistake(rows)
+  claim if fails Mistake(mistake) { is_true_of(rows, mistake) }
 
   plants = number_plants(rows)
   origins = find_origins(rows, plants)
@@ -104,6 +109,7 @@ fn read_row(line: Int, cells: [Text]) -> Row {
 fn number_plants(rows: [Row]) -> Map<Text, Plant> {
   claim if succeeds { is_numbering(rows, result) }
   claim fails == has_repeat(rows)
+  claim if fails Mistake(mistake) { reports_repeat(rows, mistake) }
 
   var plants = Map<Text, Plant>()
   for at, row in rows {
@@ -127,6 +133,7 @@ fn find_origins(rows: [Row], plants: Map<Text, Plant>) -> List<Origin> {
   proved require is_numbering(rows, plants)
   claim if succeeds { are_origins(rows, result) }
   claim fails == has_unlisted(rows)
+  claim if fails Mistake(mistake) { reports_unlisted(rows, mistake) }
 
   var origins = List<Origin>.filled(rows.size, :founder)
   for at, row in rows {
@@ -174,9 +181,14 @@ fn unlisted(row: Row, name: Str) -> Mistake {
 
 // An unnamed founder has no parents, so every plant in a loop has a row.
 fn loop_mistake(rows: [Row], plants: [Plant]) -> Mistake {
+  proved require is_loop_of_rows(rows, plants)
+  claim shows_loop(rows, plants, result)
+
   first = rows[plants[0]]
   var message = "\"{first.name}\" is its own ancestor:"
   for at, plant in plants {
+    invariant message == loop_text(rows, plants, at)
+
     row = rows[plant]
     source = rows[plants[(at + 1) % plants.size]]
     message.add("\n  line {row.line}: \"{row.name}\" comes from \"{source.name}\"")
