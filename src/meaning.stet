@@ -1,6 +1,21 @@
 // What a file's rows mean, for the claims in records.stet. None of this is built.
 part of records
 
+// Whether these cells are one of the four kinds of row in README.md, with a name that's allowed.
+spec fn is_well_formed(cells: [Text]) -> Bool {
+  if cells.size < 2 or cells[0] == unknown_parent { return false }
+  origin = cells[1].lower_ascii()
+  (every cell in cells {
+    cell != "" and every c in cell.chars { not c.is_unsafe_to_print() }
+  })
+    and match cells.size {
+      2 => origin == "founder"
+      3 => origin == "selfing" or origin == "clone"
+      4 => origin == "cross"
+      else => false
+    }
+}
+
 // The plants are the rows, in order, and the tree has what each row says and nothing else.
 spec fn Records.is_faithful_to(self, rows: [Row]) -> Bool {
   is_numbering(rows, @plants) and are_origins(rows, @tree.origins)

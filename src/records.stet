@@ -75,6 +75,15 @@ fn is_header(cells: [Text]) -> Bool {
 }
 
 fn read_row(line: Int, cells: [Text]) -> Row {
+  claim succeeds == is_well_formed(cells)
+  claim if fails Mistake(mistake) { mistake.line == line }
+  claim if succeeds {
+    result.line == line
+      and result.name == cells[0]
+      and result.kind.name == cells[1].lower_ascii()
+      and result.parents == cells[2..]
+  }
+
   if cells.any(cell => cell.chars.any(c => c.is_unsafe_to_print())) {
     fail Mistake { line, message: "a cell has a tab, a line break or another control character" }
   }
