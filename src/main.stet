@@ -1,5 +1,7 @@
 import cli
 import io
+import ./fraction { Fraction }
+import ./genetics
 import ./pedigree { Plant }
 import ./records { Records }
 import ./relatedness
@@ -26,6 +28,12 @@ fn label(file: cli.FileOrDash) -> Str {
 }
 
 fn load(file: cli.FileOrDash) -> Records {
+  claim if succeeds {
+    any io.Reader.read_all(_, _) returned bytes {
+      any records.parse(text) returned listed { text.bytes == bytes and identical(listed, result) }
+    }
+  }
+
   bytes = io.reader_or_stdin(file.path()).read_all() catch e {
     fail Failure.unreadable(e.unquoted())
   }
@@ -41,18 +49,67 @@ fn find(listed: Records, name: Str) -> Plant {
 }
 
 fn print_kinship(listed: Records, plant: Str, other: Str) {
+  claim succeeds == (listed.plants.has(plant) and listed.plants.has(other))
+  claim if succeeds { Console.print.calls.size == 1 }
+  claim before Console.print(line) {
+    any value: Fraction {
+      value.value()
+          .equals(genetics.kinship(listed.tree, listed.plants[plant], listed.plants[other]))
+        and line == value.text()
+    }
+  }
+
   kinship = relatedness.kinship(listed.tree, find(listed, plant), find(listed, other))
   Console.print(kinship.text())
 }
 
 fn print_inbreeding(listed: Records, names: [Text]) {
+  claim succeeds == names.all(name => listed.plants.has(name))
+  claim if succeeds { Console.print.calls.size == names.size }
+  claim before Console.print(line) {
+    name = names[Console.print.calls.size]
+    any value: Fraction {
+      value.value().equals(genetics.inbreeding(listed.tree, listed.plants[name]))
+        and line == "{name}\t{value.text()}"
+    }
+  }
+
   plants = names.map(name => find(listed, name))
+  prove every at, name in names { listed.plants.get(name) == plants[at] }
   for at, inbreeding in relatedness.inbreeding(listed.tree, plants) {
+    invariant Console.print.calls.size == at
+
     Console.print("{names[at]}\t{inbreeding.text()}")
   }
 }
 
 fn run(command: Command) {
+  // A mistake never comes with a number.
+  claim if fails { Console.print never called }
+  claim if succeeds { print_kinship returned _ or print_inbreeding returned _ }
+
+  // It's the question that was asked, about the file that was named.
+  claim before load(file) {
+    match command {
+      :kinship(named, _, _) | :inbreeding(named, _) => identical(file, named)
+    }
+  }
+
+  claim before print_kinship(listed, first, second) {
+    command is :kinship(_, plant, other)
+      and first == plant
+      and second == other
+      and last load returned loaded
+      and identical(listed, loaded)
+  }
+
+  claim before print_inbreeding(listed, names) {
+    command is :inbreeding(_, plants)
+      and names == (if plants.is_empty() { listed.plants.keys() } else { plants })
+      and last load returned loaded
+      and identical(listed, loaded)
+  }
+
   match command {
     :kinship(file, plant, other) => print_kinship(load(file), plant, other)
     :inbreeding(file, plants) => {

@@ -11,6 +11,7 @@ const unknown_parent = "?"
 // `plants` has the listed plants in the file's order. The tree also has an unnamed founder for each
 // unknown parent.
 pub type Records { pub readonly plants: Map<Text, Plant>, pub readonly tree: Pedigree }
+  claim every _, plant in @plants { plant < @tree.origins.size }
 
 pub data Mistake { line: Int, message: Text }
 
