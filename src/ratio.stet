@@ -26,3 +26,12 @@ pub proof fn mean_of_equals(middle: Ratio, a: Ratio, b: Ratio, same_a: Ratio, sa
   require middle.equals(mean(a, b)), a.equals(same_a), b.equals(same_b)
   claim middle.equals(mean(same_a, same_b))
 }
+
+pub proof fn equals_is_transitive(a: Ratio, b: Ratio, c: Ratio) {
+  require a.equals(b), b.equals(c)
+  claim a.equals(c)
+}
+
+pub proof fn means_commute(a: Ratio, b: Ratio, c: Ratio, d: Ratio) {
+  claim mean(mean(a, b), mean(c, d)) == mean(mean(a, c), mean(b, d))
+}
