@@ -1,6 +1,6 @@
 // Reads a pedigree file, which is CSV with a row for each plant: its name, its origin and its
 // parents. This is the only module that knows plants by name.
-part meaning
+part meaning, row_order
 
 import csv
 import unicode

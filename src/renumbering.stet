@@ -17,7 +17,7 @@ pub spec fn is_renumbering(tree: Pedigree, other: Pedigree, number: [Plant]) -> 
     }
 }
 
-spec fn renumbered(tree: Pedigree, number: [Plant], plant: Plant) -> Origin {
+pub spec fn renumbered(tree: Pedigree, number: [Plant], plant: Plant) -> Origin {
   require number.size == tree.origins.size, plant < number.size
 
   match tree.origins[plant] {

@@ -1,0 +1,142 @@
+// Proves that the order of a file's rows doesn't change an answer. None of this is built.
+part of records
+
+import ./genetics { inbreeding, kinship }
+import ./renumbering
+
+// Whether each of `rows` is also in `moved`, at its `place`, on whatever line.
+spec fn are_moved(rows: [Row], moved: [Row], place: [Plant]) -> Bool {
+  place.size == rows.size and every at, row in rows {
+    place[at] < moved.size
+      and moved[place[at]].name == row.name
+      and moved[place[at]].kind == row.kind
+      and moved[place[at]].parents == row.parents
+  }
+}
+
+// Two files that have the same rows give the same answers, even if the second has more rows too.
+pub proof fn row_order_is_ignored(
+  rows: [Row],
+  listed: Records,
+  moved: [Row],
+  relisted: Records,
+  place: [Plant],
+  a: Plant,
+  b: Plant,
+) {
+  require listed.is_faithful_to(rows), relisted.is_faithful_to(moved), are_moved(rows, moved, place)
+  require a < rows.size, b < rows.size
+  claim kinship(relisted.tree, place[a], place[b]).equals(kinship(listed.tree, a, b))
+  claim inbreeding(relisted.tree, place[a]).equals(inbreeding(listed.tree, a))
+
+  size = listed.tree.origins.size
+  number: [Plant] =
+    range_list(0, size).map(plant => Plant.of(new_number(rows, moved, place, plant)) else 0)
+  prove every plant in 0..size { number[plant] == new_number(rows, moved, place, plant) }
+  prove every first in 0..size {
+    every second in 0..first { number[first] != number[second] }
+  } by {
+    numbers_differ(rows, listed, moved, place, first, second)
+  }
+
+  prove every plant in 0..size {
+    relisted.tree.origins[number[plant]] == renumbering.renumbered(listed.tree, number, plant)
+  } by {
+    if plant < rows.size {
+      origin_is_kept(rows, listed, moved, relisted, place, number, plant)
+    }
+  }
+
+  renumbering.keeps_kinship(listed.tree, relisted.tree, number, a, b)
+  renumbering.keeps_inbreeding(listed.tree, relisted.tree, number, a)
+}
+
+// The row, of the first `count`, that has the `?` for this unnamed founder.
+spec fn row_of_unknown(rows: [Row], plant: Int, count: Int) -> Int {
+  require 0 <= count <= rows.size, rows.size <= plant < next_unknown(rows, count)
+  claim 0 <= result < count and next_unknown(rows, result) <= plant < next_unknown(rows, result + 1)
+
+  if plant >= next_unknown(rows, count - 1) {
+    count - 1
+  } else {
+    row_of_unknown(rows, plant, count - 1)
+  }
+}
+
+// A plant's number in the second file. An unnamed founder moves with its row.
+spec fn new_number(rows: [Row], moved: [Row], place: [Plant], plant: Int) -> Int {
+  require are_moved(rows, moved, place), 0 <= plant < next_unknown(rows, rows.size)
+  claim 0 <= result < next_unknown(moved, moved.size)
+    and (result < moved.size) == (plant < rows.size)
+
+  if plant < rows.size { return place[plant] }
+  at = row_of_unknown(rows, plant, rows.size)
+  next_unknown(moved, place[at]) + plant - next_unknown(rows, at)
+}
+
+proof fn numbers_differ(
+  rows: [Row],
+  listed: Records,
+  moved: [Row],
+  place: [Plant],
+  a: Int,
+  b: Int,
+) {
+  require listed.is_faithful_to(rows), are_moved(rows, moved, place)
+  require 0 <= b < a < next_unknown(rows, rows.size)
+  claim new_number(rows, moved, place, a) != new_number(rows, moved, place, b)
+}
+
+proof fn parent_is_kept(
+  rows: [Row],
+  moved: [Row],
+  relisted: Records,
+  place: [Plant],
+  at: Plant,
+  column: Int,
+  was: Plant,
+  now: Plant,
+) {
+  require relisted.is_faithful_to(moved), are_moved(rows, moved, place)
+  require at < rows.size, 0 <= column < rows[at].parents.size
+  require is_parent(rows, at, column, was), is_parent(moved, place[at], column, now)
+  claim was < next_unknown(rows, rows.size) and new_number(rows, moved, place, was) == now
+
+  if rows[at].parents[column] == unknown_parent {
+    prove next_unknown(rows, at) <= was < next_unknown(rows, at + 1)
+    prove was < next_unknown(rows, rows.size)
+    prove row_of_unknown(rows, was, rows.size) == at
+    prove moved[place[at]].parents == rows[at].parents
+    prove moved[place[at]].parents[..column] == rows[at].parents[..column]
+    prove now - next_unknown(moved, place[at]) == was - next_unknown(rows, at)
+  } else {
+    prove moved[place[was]].name == moved[now].name
+    prove relisted.plants.get(moved[now].name) == now
+    prove place[was] == now
+  }
+}
+
+proof fn origin_is_kept(
+  rows: [Row],
+  listed: Records,
+  moved: [Row],
+  relisted: Records,
+  place: [Plant],
+  number: [Plant],
+  at: Plant,
+) {
+  require listed.is_faithful_to(rows), relisted.is_faithful_to(moved), are_moved(rows, moved, place)
+  require at < rows.size, number.size == listed.tree.origins.size
+  require every plant in 0..number.size { number[plant] == new_number(rows, moved, place, plant) }
+  claim relisted.tree.origins[place[at]] == renumbering.renumbered(listed.tree, number, at)
+
+  match (listed.tree.origins[at], relisted.tree.origins[place[at]]) {
+    (:cross(first, second), :cross(new_first, new_second)) => {
+      parent_is_kept(rows, moved, relisted, place, at, 0, first, new_first)
+      parent_is_kept(rows, moved, relisted, place, at, 1, second, new_second)
+    }
+    (:selfing(was), :selfing(now)) | (:clone(was), :clone(now)) =>
+      parent_is_kept(rows, moved, relisted, place, at, 0, was, now)
+    else => {}
+  }
+}
