@@ -99,7 +99,9 @@ pub proof fn crossing_clones_is_selfing(
   require selfed < tree.origins.size, tree.origins[selfed] == :selfing(source)
   claim inbreeding(tree, crossed) == inbreeding(tree, selfed)
 
-  // Each clone in turn can be replaced by the source.
+  // The first clone can be replaced by the source,
   clone_is_its_source(tree, clones.0, source, clones.1)
+
+  // and then so can the second.
   clone_is_its_source(tree, clones.1, source, source)
 }

@@ -172,9 +172,7 @@ proof fn faithful_has_no_loop(listed: Records, rows: [Row], steps: [Plant]) {
 
   if is_loop_of_rows(rows, steps) {
     origins = listed.tree.origins
-    prove every at in 1..steps.size { origins[steps[at - 1]].comes_from(steps[at]) } by {
-      named_parent_is_source(listed, rows, steps[at - 1], steps[at])
-    }
+    prove every at in 1..steps.size { origins[steps[at - 1]].comes_from(steps[at]) }
 
     named_parent_is_source(listed, rows, steps[steps.size - 1], steps[0])
     pedigree.has_no_loop(listed.tree, steps)

@@ -147,8 +147,9 @@ fn find_origins(rows: [Row], plants: Map<Text, Plant>) -> List<Origin> {
 
   var origins = List<Origin>.filled(rows.size, :founder)
   for at, row in rows {
-    invariant origins.size == next_unknown(rows, at)
+    // The rows above this one have their origins, and each `?` in them has its founder.
     invariant every done in 0..at { says(rows, done, origins[done]) }
+    invariant origins.size == next_unknown(rows, at)
     invariant every plant in rows.size..origins.size { origins[plant] is :founder }
     invariant not any done in rows[..at] {
       any name in done.parents { is_unlisted(rows, name) }
@@ -158,8 +159,6 @@ fn find_origins(rows: [Row], plants: Map<Text, Plant>) -> List<Origin> {
     for column, name in row.parents {
       invariant origins.size
         == next_unknown(rows, at) + row.parents[..column].count(each => each == unknown_parent)
-      invariant every done in 0..at { says(rows, done, origins[done]) }
-      invariant every plant in rows.size..origins.size { origins[plant] is :founder }
       invariant parents.size == column
       invariant every done in 0..column { is_parent(rows, at, done, parents[done]) }
 

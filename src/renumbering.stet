@@ -36,16 +36,8 @@ pub proof fn keeps_kinship(tree: Pedigree, other: Pedigree, number: [Plant], a: 
   found = kinship(other, number[a], number[b])
   if a == b {
     keeps_inbreeding(tree, other, number, a)
-    ratio.mean_of_equals(
-      found,
-      whole(1),
-      inbreeding(other, number[a]),
-      whole(1),
-      inbreeding(tree, a),
-    )
   } else if tree.rank[a] < tree.rank[b] {
     keeps_kinship(tree, other, number, b, a)
-    kinship_is_symmetric(other, number[a], number[b])
   } else {
     later_is_no_ancestor(tree, other, number, a, b)
     either_can_be_traced(other, number[a], number[b])
@@ -145,8 +137,6 @@ proof fn either_can_be_traced(tree: Pedigree, a: Plant, b: Plant) {
       :cross(first, second) => {
         either_can_be_traced(tree, a, first)
         either_can_be_traced(tree, a, second)
-        kinship_is_symmetric(tree, a, first)
-        kinship_is_symmetric(tree, a, second)
         ratio.mean_of_equals(
           kinship(tree, a, b),
           kinship(tree, a, first),
@@ -155,25 +145,12 @@ proof fn either_can_be_traced(tree: Pedigree, a: Plant, b: Plant) {
           traced(tree, a, second),
         )
         traced_through_cross(tree, a, b, first, second)
-        ratio.equals_is_transitive(
-          kinship(tree, a, b),
-          mean(traced(tree, a, first), traced(tree, a, second)),
-          traced(tree, a, b),
-        )
       }
       :selfing(source) | :clone(source) => {
         either_can_be_traced(tree, a, source)
-        kinship_is_symmetric(tree, a, source)
-        match tree.origins[a] {
-          :founder => {}
-          :cross(first, second) => {
-            kinship_is_symmetric(tree, first, source)
-            kinship_is_symmetric(tree, second, source)
-          }
-          :selfing(parent) | :clone(parent) => kinship_is_symmetric(tree, parent, source)
+        if tree.origins[a] is :selfing(parent) | :clone(parent) {
+          kinship_is_symmetric(tree, parent, source)
         }
-
-        prove traced(tree, a, b) == traced(tree, a, source)
       }
     }
   }
@@ -199,10 +176,6 @@ proof fn traced_through_cross(tree: Pedigree, a: Plant, b: Plant, first: Plant, 
       )
       prove mean(traced(tree, a, first), traced(tree, a, second)) == traced(tree, a, b)
     }
-    :selfing(parent) | :clone(parent) => {
-      kinship_is_symmetric(tree, parent, first)
-      kinship_is_symmetric(tree, parent, second)
-      prove mean(traced(tree, a, first), traced(tree, a, second)) == traced(tree, a, b)
-    }
+    :selfing(_) | :clone(_) => {}
   }
 }

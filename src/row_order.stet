@@ -102,18 +102,7 @@ proof fn parent_is_kept(
   require is_parent(rows, at, column, was), is_parent(moved, place[at], column, now)
   claim was < next_unknown(rows, rows.size) and new_number(rows, moved, place, was) == now
 
-  if rows[at].parents[column] == unknown_parent {
-    prove next_unknown(rows, at) <= was < next_unknown(rows, at + 1)
-    prove was < next_unknown(rows, rows.size)
-    prove row_of_unknown(rows, was, rows.size) == at
-    prove moved[place[at]].parents == rows[at].parents
-    prove moved[place[at]].parents[..column] == rows[at].parents[..column]
-    prove now - next_unknown(moved, place[at]) == was - next_unknown(rows, at)
-  } else {
-    prove moved[place[was]].name == moved[now].name
-    prove relisted.plants.get(moved[now].name) == now
-    prove place[was] == now
-  }
+  if rows[at].parents[column] == unknown_parent { prove row_of_unknown(rows, was, rows.size) == at }
 }
 
 proof fn origin_is_kept(
