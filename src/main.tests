@@ -73,6 +73,14 @@ test "a failed run prints no answers" with scenarios {
   })
 }
 
+test "a mistake in a file is reported with the file's name" with scenarios {
+  with_tool(() => {
+    scenarios.write_file("twice.csv", "A,founder\nA,founder")
+    expect run_command("inbreeding twice.csv")
+      == refused(1, `twice.csv:2: "A" is already listed on line 1`)
+  })
+}
+
 test "the help shows the file's layout" with scenarios {
   with_tool(() => {
     expect run_command("--help").stdout.contains("NAME,cross,PARENT,PARENT")

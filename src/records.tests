@@ -25,6 +25,10 @@ test "spaces around a quoted cell are ignored" {
   expect records.tree.origins == [:founder, :cross(0, 2), :founder]
 }
 
+test "a no-break space beside a name doesn't make it another plant" {
+  expect mistake_in("Gala,founder\nGala\u{a0},founder") == `2: "Gala" is already listed on line 1`
+}
+
 test "each unknown parent is a different founder" {
   records = parse("A,cross,?,?\nB,selfing,?")
   expect records.plants.keys() == ["A", "B"]
