@@ -25,6 +25,7 @@ pub fn Origin.comes_from(self, plant: Int) -> Bool {
 }
 
 // `order` lists the plants with each after its sources, and `rank` gives each one's place in it.
+// `spans` says which founders each may descend from (see spans.stet).
 pub type Pedigree {
   pub readonly origins: List<Origin>,
   pub readonly order: List<Plant>,

@@ -62,13 +62,13 @@ spec fn Table.has(self, pair: Pair) -> Bool {
 
 // Whether each row before `place` is as planned, or has been cut down to what's wanted since its
 // last reader.
-spec fn Table.follows(self, tree: Pedigree, planned: [plan.Row], place: Int, read: Int) -> Bool {
+spec fn Table.follows(self, tree: Pedigree, planned: [plan.Row], place: Int) -> Bool {
   require planned.size == tree.origins.size
 
   @rows.size == planned.size and every plant in 0..planned.size {
     tree.rank[plant] >= place
       or @rows[plant].partners == planned[plant].partners
-      or (planned[plant].read_until < read and @rows[plant].partners == planned[plant].wanted)
+      or (planned[plant].read_until < place and @rows[plant].partners == planned[plant].wanted)
   }
 }
 
@@ -79,11 +79,11 @@ fn Table.filled(tree: Pedigree, wanted: [Pair]) -> Table {
   claim every pair in wanted { result.has(pair) }
 
   var planned = plan.rows_for(tree, wanted)
-  spec whole_plan = planned
+  spec whole_plan = planned  // The loop moves each row's partners out of `planned`.
   var known = Table { rows: List.filled(tree.origins.size, Row {}) }
   for place, plant in tree.order {
     invariant known.is_right(tree)
-    invariant known.follows(tree, whole_plan, place, place)
+    invariant known.follows(tree, whole_plan, place)
     invariant planned.size == whole_plan.size
     invariant every other in 0..planned.size {
       planned[other].wanted == whole_plan[other].wanted
@@ -98,7 +98,7 @@ fn Table.filled(tree: Pedigree, wanted: [Pair]) -> Table {
     // Numbers grow with each generation, so keeping every row would take quadratic memory.
     for done in planned[plant].last_to_read {
       invariant known.is_right(tree)
-      invariant known.follows(tree, whole_plan, place + 1, place + 1)
+      invariant known.follows(tree, whole_plan, place + 1)
 
       kept = planned[done].wanted
       kept_values = kept.map(partner => known.get(tree, Pair { later: done, earlier: partner }))
