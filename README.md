@@ -61,18 +61,40 @@ The last three take about four times the time and memory at twice the size, as d
 generation of a selfed line. The command sets no limit, so a large enough one runs out of memory.
 
 ## What's proved
-Once the file has been read into a pedigree:
-- Any kinship or inbreeding that's computed is exactly what the textbook recurrence in
-  [src/genetics.stet](src/genetics.stet) gives, and lies between 0 and 1.
-- Every fraction is in lowest terms, and its text has the right digits.
-- By that recurrence, kinship is the same in both directions, a clone has its source's kinship with
+The proofs begin once the text has been split into rows of cells, and end at the lines that are
+printed. They rely on the claims of Stet's own libraries, and on there being enough memory.
+
+Reading ([src/meaning.stet](src/meaning.stet) says what the rows mean):
+- A row is accepted just if it's one of the four kinds above, with a name that's allowed.
+- Each plant has its row's origin and the parents that its row names. Each `?` is a founder of its own.
+- Well-formed rows are refused just if a name is listed twice, a parent isn't listed, or a plant is
+  its own ancestor. The message is about a mistake that's really there. For a loop, each line has the
+  right names and its row's line number, and each plant does come from the next.
+
+Answers:
+- Each command prints one answer for each question, about the plants that were named, and a run
+  that's refused prints none.
+- Each answer is exactly what the textbook recurrence in [src/genetics.stet](src/genetics.stet)
+  gives, lies between 0 and 1, is in lowest terms and has the right digits.
+- Once a pedigree is accepted, working out its fractions never panics and always ends. That doesn't
+  limit the time or the memory.
+- The order of the rows doesn't change an answer, and nor does adding rows for other plants, if the
+  file is still valid.
+- By the recurrence, kinship is the same in both directions, a clone has its source's kinship with
   every plant, and a cross of two clones of a plant is as inbred as a selfing of it.
 
-Checked on every run: an accepted pedigree has each plant after its parents, which is proved to rule
-out a loop, and each plant in a reported loop really comes from the next.
+Checked on every run, since the proofs above rely on it: that the order found for the plants has each
+after its parents, that the spans used to skip unrelated pairs hold each plant's founders, and that a
+loop that was found is real. A slip in finding these would panic, and couldn't give a wrong answer.
 
 Only tested:
-- That the recurrence gives the chance of shared descent, whatever the order of the rows. Small
-  pedigrees are compared with a count over every way that their genes could be inherited.
-- That a valid pedigree always gets an answer, and gets it quickly.
-- Reading the file, finding plants by name, and the commands' output and messages.
+- That those checks always pass, and that reading a file and printing an answer don't panic.
+- That the recurrence gives the chance of shared descent. Small pedigrees are compared with a count
+  over every way that their genes could be inherited.
+- Opening the right file, splitting it into cells, counting its lines, and skipping spaces, blank rows
+  and the header. Drawn pedigrees are written as shuffled files, with and without mistakes, and run
+  through both commands.
+- The command line, the exit codes, the wording of the other messages, and that a message reaches
+  standard error.
+- Speed. [test/large.py](test/large.py) runs pedigrees of up to 100,000 generations under a time
+  limit, and drawn ones of 600 plants. Memory is only measured by hand.
