@@ -28,6 +28,7 @@ fn label(file: cli.FileOrDash) -> Str {
 }
 
 fn load(file: cli.FileOrDash) -> Records {
+  claim succeeds == (records.parse returned _)
   claim if succeeds {
     any io.Reader.read_all(_, _) returned bytes {
       any records.parse(text) returned listed { text.bytes == bytes and identical(listed, result) }
@@ -86,6 +87,7 @@ fn print_inbreeding(listed: Records, names: [Text]) {
 fn run(command: Command) {
   // A mistake never comes with a number.
   claim if fails { Console.print never called }
+  claim never uses Stdout except [Console.print]
   claim if succeeds { print_kinship returned _ or print_inbreeding returned _ }
 
   // It's the question that was asked, about the file that was named.
