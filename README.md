@@ -41,24 +41,25 @@ command line or a file that can't be read.
 
 ## Speed
 Only the pairs of plants that an answer depends on are worked out, once each, and their numbers are
-dropped after their last use. Many pairs with no founder in common are skipped. At worst, the work is
-the number of plants times the number that are *in use* at once, and a number can grow by a bit or
-two with each generation. A plant is in use from its first offspring to its last, so a pedigree with
-only two plants in each generation is still wide if it comes back to thousands of old ones.
+dropped after their last use. Many pairs with no founder in common are skipped. At worst, the work
+is the number of plants times the number that are *in use* at once, and a number can grow by a bit
+or two with each generation. A plant is in use from its first offspring to its last, so a pedigree
+with only two plants in each generation is still wide if it comes back to thousands of old ones.
 
 | Pedigree | Question | Time | Memory |
 |-|-|-|-|
-| 100,000 generations of selfing | the last one's inbreeding | 0.1 s | 35 MB |
-| 40,000 generations of selfing | every inbreeding | 6 s | 220 MB |
+| 100,000 generations of selfing | the last one's inbreeding | 0.2 s | 35 MB |
+| 40,000 generations of selfing | every inbreeding | 8 s | 220 MB |
 | 1,000 generations of 100 random crosses | every inbreeding | 2 s | 370 MB |
 | 30 generations of 1,000 random crosses | every inbreeding | 8 s | 320 MB |
 | two lines that take in the same 100,000 founders, in opposite orders | every inbreeding | 0.3 s | 110 MB |
 | the same, with 8,000 founders | the kinship of the lines' ends | 2 s | 260 MB |
-| the same, with 32,000 founders in a random order | every inbreeding | 9 s | 1.4 GB |
-| the same, with 8,000 half siblings in place of founders | every inbreeding | 17 s | 2.6 GB |
+| the same, with 32,000 founders in a random order | every inbreeding | 10 s | 1.4 GB |
+| the same, with 8,000 half siblings in place of founders | every inbreeding | 19 s | 2.6 GB |
 
-The last three take about four times the time and memory at twice the size, as does printing every
-generation of a selfed line. The command sets no limit, so a large enough one runs out of memory.
+The last three take about four times the memory, and at least four times as long, at twice the size,
+as does printing every generation of a selfed line. The command sets no limit, so a large enough one
+runs out of memory.
 
 ## What's proved
 The proofs begin once the text has been split into rows of cells, and end at the lines that are
@@ -66,10 +67,11 @@ printed. They rely on the claims of Stet's own libraries, and on there being eno
 
 Reading ([src/meaning.stet](src/meaning.stet) says what the rows mean):
 - A row is accepted just if it's one of the four kinds above, with a name that's allowed.
-- Each plant has its row's origin and the parents that its row names. Each `?` is a founder of its own.
+- Each plant has its row's origin and the parents that its row names. Each `?` is a founder of its
+  own.
 - Well-formed rows are refused just if a name is listed twice, a parent isn't listed, or a plant is
-  its own ancestor. The message is about a mistake that's really there. For a loop, each line has the
-  right names and its row's line number, and each plant does come from the next.
+  its own ancestor. The message is about a mistake that's really there. For a loop, each line has
+  the right names and its row's line number, and each plant does come from the next.
 
 Answers:
 - Each command prints one answer for each question, about the plants that were named, and a run
@@ -83,17 +85,18 @@ Answers:
 - By the recurrence, kinship is the same in both directions, a clone has its source's kinship with
   every plant, and a cross of two clones of a plant is as inbred as a selfing of it.
 
-Checked on every run, since the proofs above rely on it: that the order found for the plants has each
-after its parents, that the spans used to skip unrelated pairs hold each plant's founders, and that a
-loop that was found is real. A slip in finding these would panic, and couldn't give a wrong answer.
+Checked on every run, since the proofs above rely on it: that the order found for the plants has
+each after its parents, that the spans used to skip unrelated pairs hold each plant's founders, and
+that a loop that was found is real. A slip in finding these would panic, and couldn't give a wrong
+answer.
 
 Only tested:
 - That those checks always pass, and that reading a file and printing an answer don't panic.
 - That the recurrence gives the chance of shared descent. Small pedigrees are compared with a count
   over every way that their genes could be inherited.
-- Opening the right file, splitting it into cells, counting its lines, and skipping spaces, blank rows
-  and the header. Drawn pedigrees are written as shuffled files, with and without mistakes, and run
-  through both commands.
+- Opening the right file, splitting it into cells, counting its lines, and skipping spaces, blank
+  rows and the header. Drawn pedigrees are written as shuffled files, with and without mistakes, and
+  run through both commands.
 - The command line, the exit codes, the wording of the other messages, and that a message reaches
   standard error.
 - Speed. [test/large.py](test/large.py) runs pedigrees of up to 100,000 generations under a time
