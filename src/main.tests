@@ -81,6 +81,25 @@ test "a mistake in a file is reported with the file's name" with scenarios {
   })
 }
 
+test "a repeat is reported when two exports are joined, each with a byte-order mark"
+    with scenarios {
+  with_tool(() => {
+    joined = "\u{feff}Gala,founder\nF1,cross,Gala,?\n" + "\u{feff}Gala,selfing,?\n"
+    expect run_command("inbreeding -", input: joined)
+      == refused(1, `standard input:3: "Gala" is already listed on line 1`)
+  })
+}
+
+test "an accent that's typed as one character or as two is the same name" with scenarios {
+  with_tool(() => {
+    (one, two) = ("S\u{fc}d", "Su\u{308}d")
+    family = "{one},founder\nX,cross,{one},{two}\n"
+    expect run_command("inbreeding - X", input: family + "{two},founder")
+      == refused(1, "standard input:3: \"{one}\" is already listed on line 1")
+    expect run_command("inbreeding - X {two}", input: family) == printed("X\t1/2\n{one}\t0\n")
+  })
+}
+
 test "the help shows the file's layout" with scenarios {
   with_tool(() => {
     expect run_command("--help").stdout.contains("NAME,cross,PARENT,PARENT")
