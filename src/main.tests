@@ -188,6 +188,41 @@ test "a plant that's listed twice is reported, wherever its rows are" (seed: u64
   })
 }
 
+// The two files may have a repeat or a loop, and their entries are on the same lines.
+test "spellings that look the same get the same numbers, or the same message" (seed: u64)
+    with scenarios {
+  with_tool(() => {
+    var rng = random.new(seed)
+    var entries = drawn_entries(edit rng)
+    names = entries.map(entry => entry.name)
+    (first, second) = (names[rng.below(names.size)], names[rng.below(names.size)])
+    match rng.below(4) {
+      0 => entries.push(Entry { name: first, origin: "founder", parents: [] })
+      1 => entries[0] = Entry { name: names[0], origin: "selfing", parents: [first] }
+      else => {}
+    }
+
+    var respelled = copy entries
+    sheets.respell(edit rng, edit respelled)
+    var layout = random.new(seed), same_layout = random.new(seed)
+    plain = sheets.write(edit layout, entries).text
+    odd = sheets.write(edit same_layout, respelled).text
+    asked = "'{sheets.lookalike(edit rng, first)}' '{sheets.lookalike(edit rng, second)}'"
+    expect run_command("kinship - -- {asked}", input: odd)
+      == run_command("kinship - -- '{first}' '{second}'", input: plain)
+
+    // Each answer is printed beside the spelling in its plant's own row.
+    all = run_command("inbreeding -", input: plain)
+    lines = all.stdout.lines()
+    stdout = List.filled_by(lines.size, at => {
+      "{respelled[at].name}{lines[at].trim_prefix(names[at])}\n"
+    })
+
+    expect run_command("inbreeding -", input: odd)
+      == CommandResult { ..all, stdout: stdout.join("") }
+  })
+}
+
 test "a misspelled parent is reported, wherever it is" (seed: u64) with scenarios {
   with_tool(() => {
     var rng = random.new(seed)

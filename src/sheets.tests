@@ -12,6 +12,44 @@ const stems: List<Text> = ["p", "P", "Cox, red ", "the \"big\" ", "Süße ", "?"
 
 pub fn name_of(plant: Int) -> Text { "{stems[plant % stems.size]}{plant / stems.size}" }
 
+// A soft hyphen, a zero-width space and joiner, a word joiner, a variation selector and a
+// byte-order mark
+const invisibles: List<Text> = [
+  "\u{ad}",
+  "\u{200b}",
+  "\u{200d}",
+  "\u{2060}",
+  "\u{fe0f}",
+  "\u{feff}",
+]
+
+const spaces: List<Text> = ["  ", "\u{a0}", "\u{202f}", "\u{3000}", " \u{200b} "]
+const umlauts: List<Text> = ["u\u{308}", "u\u{200b}\u{308}"]
+
+// Returns a spelling that a reader would take for `name`. It may be the same one.
+pub fn lookalike(edit rng: random.Rng, name: Str) -> Text {
+  var spelling = if rng.chance(0.1) { "\u{200b}" } else { "" }
+  for c in name.chars {
+    match c {
+      ' ' if rng.chance(0.5) => spelling.add(spaces[rng.below(spaces.size)])
+      'ü' if rng.chance(0.5) => spelling.add(umlauts[rng.below(umlauts.size)])
+      else => spelling.push_char(c)
+    }
+
+    if rng.chance(0.1) { spelling.add(invisibles[rng.below(invisibles.size)]) }
+  }
+
+  spelling
+}
+
+// Spells each name and each parent afresh.
+pub fn respell(edit rng: random.Rng, edit entries: List<Entry>) {
+  for edit entry in entries {
+    entry.name = lookalike(edit rng, entry.name)
+    for edit parent in entry.parents { parent = lookalike(edit rng, parent) }
+  }
+}
+
 fn describe(origin: Origin) -> (Text, List<Int>) {
   match origin {
     :founder => ("founder", [])
