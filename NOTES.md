@@ -8,6 +8,9 @@
   thousands of old plants can take quadratic time and memory, and some tens of thousands of them can
   exhaust the memory (README.md, Speed). It's attempted anyway, and not refused, since SPEC.md gives
   no limit.
+- Should names that are merely similar be reported as a repeat? `Gala` and `gala`, `Cox's` and
+  `Cox’s`, or a Latin and a Cyrillic `A` are different plants if each has a row. With just one row,
+  the other spelling is reported as not listed.
 
 ## Rules that must always hold
 1. The kinship that I'm given is the chance that a gene copy drawn from each plant descends from the

@@ -27,6 +27,9 @@ It's CSV in UTF-8, as a spreadsheet exports it, with a row for each plant, in an
 - Write `?` for an unknown parent. Each `?` is a different, unrelated founder, so if two plants share
   an unknown parent, give it a name and a `founder` row. Any other parent needs a row of its own.
 - Names are case-sensitive, and may have spaces. Put double quotes around one that has a comma.
+- Two spellings are the same name if they differ only in invisible characters, in the kind or number
+  of spaces between words, or in whether an accent is typed as a character of its own. An answer is
+  printed beside the spelling in its plant's own row.
 - The first row may be a header, which is known by `origin` in its second column.
 
 A plant that's its own ancestor is rejected, with the loop:
@@ -97,6 +100,7 @@ Only tested:
 - Opening the right file, splitting it into cells, counting its lines, and skipping spaces, blank
   rows and the header. Drawn pedigrees are written as shuffled files, with and without mistakes, and
   run through both commands.
+- Which spellings are the same name. The proofs take that from [src/name.stet](src/name.stet).
 - The command line, the exit codes, the wording of the other messages, and that a message reaches
   standard error.
 - Speed. [test/large.py](test/large.py) runs pedigrees of up to 100,000 generations under a time

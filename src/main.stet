@@ -2,6 +2,7 @@ import cli
 import io
 import ./fraction { Fraction }
 import ./genetics
+import ./name { Name }
 import ./pedigree { Plant }
 import ./records { Records }
 import ./relatedness
@@ -14,9 +15,9 @@ import ./relatedness
 //   NAME,selfing,PARENT
 //   NAME,clone,SOURCE
 type Command =
-  | kinship(file: cli.FileOrDash, plant: Text, other: Text)  // print the kinship of two plants
+  | kinship(file: cli.FileOrDash, plant: Name, other: Name)  // print the kinship of two plants
   // print the inbreeding of these plants, or of all
-  | inbreeding(file: cli.FileOrDash, plants: List<Text>)
+  | inbreeding(file: cli.FileOrDash, plants: List<Name>)
 
 Command is cli.Cli
 
@@ -45,11 +46,11 @@ fn load(file: cli.FileOrDash) -> Records {
   }
 }
 
-fn find(listed: Records, name: Str) -> Plant {
+fn find(listed: Records, name: Name) -> Plant {
   listed.plants.get(name) else fail Failure.rejected("no plant is named \"{name}\"")
 }
 
-fn print_kinship(listed: Records, plant: Str, other: Str) {
+fn print_kinship(listed: Records, plant: Name, other: Name) {
   claim succeeds == (listed.plants.has(plant) and listed.plants.has(other))
   claim if succeeds { Console.print.calls.size == 1 }
   claim before Console.print(line) {
@@ -64,14 +65,14 @@ fn print_kinship(listed: Records, plant: Str, other: Str) {
   Console.print(kinship.text())
 }
 
-fn print_inbreeding(listed: Records, names: [Text]) {
+fn print_inbreeding(listed: Records, names: [Name]) {
   claim succeeds == names.all(name => listed.plants.has(name))
   claim if succeeds { Console.print.calls.size == names.size }
   claim before Console.print(line) {
-    name = names[Console.print.calls.size]
+    plant = listed.plants[names[Console.print.calls.size]]
     any value: Fraction {
-      value.value().equals(genetics.inbreeding(listed.tree, listed.plants[name]))
-        and line == "{name}\t{value.text()}"
+      value.value().equals(genetics.inbreeding(listed.tree, plant))
+        and line == "{listed.spellings[plant]}\t{value.text()}"
     }
   }
 
@@ -80,7 +81,7 @@ fn print_inbreeding(listed: Records, names: [Text]) {
   for at, inbreeding in relatedness.inbreeding(listed.tree, plants) {
     invariant Console.print.calls.size == at
 
-    Console.print("{names[at]}\t{inbreeding.text()}")
+    Console.print("{listed.spellings[plants[at]]}\t{inbreeding.text()}")
   }
 }
 

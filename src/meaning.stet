@@ -3,11 +3,12 @@ part of records
 
 // Whether these cells are one of the four kinds of row in README.md, with a name that's allowed.
 spec fn is_well_formed(cells: [Text]) -> Bool {
-  if cells.size < 2 or cells[0] == unknown_parent { return false }
+  if cells.size < 2 or Name(cells[0]) == unknown_parent { return false }
   origin = cells[1].lower_ascii()
   (every cell in cells {
-    cell != "" and every c in cell.chars { not c.is_unsafe_to_print() }
+    every c in cell.chars { not c.is_unsafe_to_print() }
   })
+    and (every at, cell in cells { at == 1 or not Name(cell).is_empty() })
     and match cells.size {
       2 => origin == "founder"
       3 => origin == "selfing" or origin == "clone"
@@ -18,10 +19,12 @@ spec fn is_well_formed(cells: [Text]) -> Bool {
 
 // The plants are the rows, in order, and the tree has what each row says and nothing else.
 spec fn Records.is_faithful_to(self, rows: [Row]) -> Bool {
-  is_numbering(rows, @plants) and are_origins(rows, @tree.origins)
+  is_numbering(rows, @plants)
+    and @spellings == rows.map(row => row.spelling)
+    and are_origins(rows, @tree.origins)
 }
 
-spec fn is_numbering(rows: [Row], plants: Map<Text, Plant>) -> Bool {
+spec fn is_numbering(rows: [Row], plants: Map<Name, Plant>) -> Bool {
   plants.size == rows.size
     and (every at, row in rows {
       plants.entry_list()[at].key == row.name and plants.get(row.name) == at
@@ -74,7 +77,7 @@ spec fn has_repeat(rows: [Row]) -> Bool {
   }
 }
 
-spec fn is_unlisted(rows: [Row], name: Str) -> Bool {
+spec fn is_unlisted(rows: [Row], name: Name) -> Bool {
   name != unknown_parent and every row in rows { row.name != name }
 }
 

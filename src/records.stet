@@ -4,14 +4,19 @@ part meaning, row_order
 
 import csv
 import unicode
+import ./name { Name }
 import ./pedigree { Origin, Pedigree, Plant }
 
-const unknown_parent = "?"
+const unknown_parent = Name("?")
 
-// `plants` has the listed plants in the file's order. The tree also has an unnamed founder for each
-// unknown parent.
-pub type Records { pub readonly plants: Map<Text, Plant>, pub readonly tree: Pedigree }
-  claim every _, plant in @plants { plant < @tree.origins.size }
+// `plants` has the listed plants in the file's order, and `spellings` has their names as their rows
+// write them. The tree also has an unnamed founder for each unknown parent.
+pub type Records {
+  pub readonly plants: Map<Name, Plant>,
+  pub readonly spellings: List<Text>,
+  pub readonly tree: Pedigree,
+}
+  claim every _, plant in @plants { plant < @spellings.size <= @tree.origins.size }
 
 pub data Mistake { line: Int, message: Text }
 
@@ -22,7 +27,7 @@ table Kind | parent_count: Size | takes: Str {
   clone    | 1                  | "one source"
 }
 
-type Row { line: Int, name: Text, kind: Kind, parents: List<Text> }
+type Row { line: Int, spelling: Text, name: Name, kind: Kind, parents: List<Name> }
   where parents.size == kind.parent_count, name != unknown_parent
 
 pub fn parse(text: Str) -> Records {
@@ -47,7 +52,7 @@ fn assemble(rows: [Row]) -> Records {
   plants = number_plants(rows)
   origins = find_origins(rows, plants)
   tree = Pedigree(origins) catch found { fail loop_mistake(rows, found.plants) }
-  listed = Records { plants, tree }
+  listed = Records { plants, spellings: rows.map(row => row.spelling), tree }
   prove every steps: List<Plant> { not is_loop_of_rows(rows, steps) } by {
     faithful_has_no_loop(listed, rows, steps)
   }
@@ -80,17 +85,19 @@ fn read_row(line: Int, cells: [Text]) -> Row {
   claim if fails Mistake(mistake) { mistake.line == line }
   claim if succeeds {
     result.line == line
-      and result.name == cells[0]
+      and result.spelling == cells[0]
+      and result.name == Name(cells[0])
       and result.kind.name == cells[1].lower_ascii()
-      and result.parents == cells[2..]
+      and result.parents == cells[2..].map(cell => Name(cell))
   }
 
   if cells.any(cell => cell.chars.any(c => c.is_unsafe_to_print())) {
     fail Mistake { line, message: "a cell has a tab, a line break or another control character" }
   }
 
-  [name, origin, ..] = cells
+  [spelling, origin, ..] = cells
     else fail Mistake { line, message: "expected a plant's name, a comma and its origin" }
+  name = Name(spelling)
   if name.is_empty() or name == unknown_parent {
     fail Mistake { line, message: "a plant needs a name, which can't be {unknown_parent}" }
   }
@@ -100,28 +107,28 @@ fn read_row(line: Int, cells: [Text]) -> Row {
     message: "\"{origin}\" isn't an origin: write founder, cross, selfing or clone",
   }
 
-  parents = cells[2..]
+  parents = cells[2..].map(cell => Name(cell))
   if parents.size > kind.parent_count {
     fail Mistake { line, message: "a {kind.name} has {kind.takes}" }
   }
 
-  if parents.size < kind.parent_count or parents.has("") {
+  if parents.size < kind.parent_count or parents.any(parent => parent.is_empty()) {
     fail Mistake {
       line,
       message: "a {kind.name} needs {kind.takes} (write {unknown_parent} if one is unknown)",
     }
   }
 
-  Row { line, name, kind, parents }
+  Row { line, spelling, name, kind, parents }
 }
 
 // A plant's number is its row's position.
-fn number_plants(rows: [Row]) -> Map<Text, Plant> {
+fn number_plants(rows: [Row]) -> Map<Name, Plant> {
   claim if succeeds { is_numbering(rows, result) }
   claim fails == has_repeat(rows)
   claim if fails Mistake(mistake) { reports_repeat(rows, mistake) }
 
-  var plants = Map<Text, Plant>()
+  var plants = Map<Name, Plant>()
   for at, row in rows {
     invariant is_numbering(rows[..at], plants)
 
@@ -139,7 +146,7 @@ fn number_plants(rows: [Row]) -> Map<Text, Plant> {
 }
 
 // Returns each row's origin, and after those a founder for each unknown parent.
-fn find_origins(rows: [Row], plants: Map<Text, Plant>) -> List<Origin> {
+fn find_origins(rows: [Row], plants: Map<Name, Plant>) -> List<Origin> {
   proved require is_numbering(rows, plants)
   claim if succeeds { are_origins(rows, result) }
   claim fails == has_unlisted(rows)
@@ -181,7 +188,7 @@ fn find_origins(rows: [Row], plants: Map<Text, Plant>) -> List<Origin> {
   origins
 }
 
-fn unlisted(row: Row, name: Str) -> Mistake {
+fn unlisted(row: Row, name: Name) -> Mistake {
   Mistake {
     line: row.line,
     message: "\"{name}\" isn't listed (give it a row, or write {unknown_parent} if it's unknown)",

@@ -5,7 +5,7 @@ fn mistake_in(text: Str) -> Text {
 
 test "each kind of plant is read, and may come before its parents" {
   records = parse("D,clone,C\nA,founder\nB,selfing,A\nC,cross,A,B")
-  expect records.plants.keys() == ["D", "A", "B", "C"]
+  expect records.spellings == ["D", "A", "B", "C"]
   expect records.tree.origins == [:clone(3), :founder, :selfing(1), :cross(1, 2)]
 }
 
@@ -15,13 +15,13 @@ test "a spreadsheet's export is read" {
       + " Süße 7 , cross ,\"Cox, red\",\"Cox, red\"\r\n"
   )
 
-  expect records.plants.keys() == ["Cox, red", "Süße 7"]
+  expect records.spellings == ["Cox, red", "Süße 7"]
   expect records.tree.origins == [:founder, :cross(0, 0)]
 }
 
 test "spaces around a quoted cell are ignored" {
   records = parse(" \"Cox, red\" , founder\nB, cross, \"Cox, red\", ?")
-  expect records.plants.keys() == ["Cox, red", "B"]
+  expect records.spellings == ["Cox, red", "B"]
   expect records.tree.origins == [:founder, :cross(0, 2), :founder]
 }
 
@@ -31,7 +31,7 @@ test "a no-break space beside a name doesn't make it another plant" {
 
 test "each unknown parent is a different founder" {
   records = parse("A,cross,?,?\nB,selfing,?")
-  expect records.plants.keys() == ["A", "B"]
+  expect records.spellings == ["A", "B"]
   expect records.tree.origins == [:cross(2, 3), :selfing(4), :founder, :founder, :founder]
 }
 
@@ -42,12 +42,14 @@ test "a malformed row is reported with its line" {
   expect mistake_in("\n\nA founder") == "3: expected a plant's name, a comma and its origin"
   expect mistake_in(",founder") == "1: a plant needs a name, which can't be ?"
   expect mistake_in("?,founder") == "1: a plant needs a name, which can't be ?"
+  expect mistake_in(each("\u{200b},founder", "?\u{200b},founder"))
+    == "1: a plant needs a name, which can't be ?"
   expect mistake_in("A,founder\nB,origin")
     == `2: "origin" isn't an origin: write founder, cross, selfing or clone`
   expect mistake_in("A,founder,B") == "1: a founder has no parents"
   expect mistake_in("A,selfing,?,?") == "1: a selfing has one parent"
   expect mistake_in("A,clone") == "1: a clone needs one source (write ? if one is unknown)"
-  expect mistake_in(each("A,cross,?", "A,cross,,?", "A,cross,?,"))
+  expect mistake_in(each("A,cross,?", "A,cross,,?", "A,cross,?,", "A,cross,?,\u{200b}"))
     == "1: a cross needs two parents (write ? if one is unknown)"
   expect mistake_in(each("A\tB,founder", "\"A\nB\",founder", "A,clone,\u{1b}[2J"))
     == "1: a cell has a tab, a line break or another control character"
@@ -92,5 +94,5 @@ test "any rows are either all read or reported" (rows: List<(Word, Kind, Word, W
     return
   }
 
-  expect records.plants.keys() == rows.map(row => "{row.0.text}")
+  expect records.spellings == rows.map(row => "{row.0.text}")
 }
