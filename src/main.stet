@@ -52,6 +52,7 @@ fn find(listed: Records, name: Name) -> Plant {
 
 fn print_kinship(listed: Records, plant: Name, other: Name) {
   claim succeeds == (listed.plants.has(plant) and listed.plants.has(other))
+  claim never uses Stdout except [Console.print]
   claim if succeeds { Console.print.calls.size == 1 }
   claim before Console.print(line) {
     any value: Fraction {
@@ -67,6 +68,7 @@ fn print_kinship(listed: Records, plant: Name, other: Name) {
 
 fn print_inbreeding(listed: Records, names: [Name]) {
   claim succeeds == names.all(name => listed.plants.has(name))
+  claim never uses Stdout except [Console.print]
   claim if succeeds { Console.print.calls.size == names.size }
   claim before Console.print(line) {
     plant = listed.plants[names[Console.print.calls.size]]
@@ -88,8 +90,11 @@ fn print_inbreeding(listed: Records, names: [Name]) {
 fn run(command: Command) {
   // A mistake never comes with a number.
   claim if fails { Console.print never called }
-  claim never uses Stdout except [Console.print]
+
+  // One question is answered, and nothing else is printed.
+  claim never uses Stdout except [print_kinship, print_inbreeding]
   claim if succeeds { print_kinship returned _ or print_inbreeding returned _ }
+  claim print_kinship.calls.size + print_inbreeding.calls.size <= 1
 
   // It's the question that was asked, about the file that was named.
   claim before load(file) {
@@ -123,6 +128,11 @@ fn run(command: Command) {
 }
 
 fn main() -> u8 {
+  // Apart from the help, only one run prints, and the exit code says whether it was refused.
+  claim never uses Stdout except [cli.read, cli.report, run]
+  claim run.calls.size <= 1
+  claim if run called { (result == 0) == (run returned _) }
+
   command = cli.read<Command>("pedigree") catch e { return cli.report(e) }
   run(command) catch failure {
     (code, message): (u8, Text) = match failure {
