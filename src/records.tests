@@ -56,6 +56,11 @@ test "a malformed row is reported with its line" {
   expect mistake_in("A,founder\n\"B,founder") == "2: a quote isn't closed"
 }
 
+test "two stray quotes don't make one plant out of two rows" {
+  expect mistake_in(each("\",selfing,?,\n\",clone,?,", "\"Gala,founder\n\",selfing,?"))
+    == "1: a cell has a tab, a line break or another control character"
+}
+
 test "only the first row that isn't blank can be a header" {
   expect mistake_in("\n,,\nplant,origin\nA,founder") == "accepted"
   expect mistake_in("plant,origin\nGala,origin\nA,founder")
