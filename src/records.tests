@@ -61,6 +61,15 @@ test "two stray quotes don't make one plant out of two rows" {
     == "1: a cell has a tab, a line break or another control character"
 }
 
+test "a plant's row never runs on to a second line, wherever the break is" {
+  var cells: List<Text> = [" B ", " cross ", " A ", " ? ", " "]
+  edit broken = cells[each(0..cells.size)]
+  broken.insert(each(0..=broken.size), each("\n", "\r\n", "\r"))
+  row = cells.map(cell => "\"{cell}\"").join(",")
+  expect mistake_in("A,founder\n{row}\nC,founder")
+    == "2: a cell has a tab, a line break or another control character"
+}
+
 test "only the first row that isn't blank can be a header" {
   expect mistake_in("\n,,\nplant,origin\nA,founder") == "accepted"
   expect mistake_in("plant,origin\nGala,origin\nA,founder")
