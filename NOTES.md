@@ -32,7 +32,8 @@
 - A clone has its source's inbreeding. A selfing of `?` has 1/2, and a clone of `?` has 0.
 - Zero is printed as `0`, not `0/1`.
 - In the file, spaces around a cell, empty cells at the end of a row and blank rows are ignored, and
-  an origin may be in either case. There are no comments, and no extra columns.
+  an origin may be in either case. There are no comments, and no extra columns. A line break in a
+  cell is refused, even at its edge, unless it's in the header.
 - A name can't be empty or `?`, or hold a tab, a line break or another control character. On the
   command line, one that starts with a dash goes after `--`.
 - An empty file is a pedigree with no plants.

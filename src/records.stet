@@ -64,7 +64,7 @@ fn read_rows(text: Str) -> List<Row> {
   strict = csv.repair(text, ',', csv.Leniency { trim_around_quotes: true })
   var reader = csv.reader(strict, ','), rows = List<Row>(), is_first = true
   while reader.next() catch e { fail Mistake { line: e.line, message: "{e.kind.message()}" } } {
-    var cells: List<Text> = reader.row.map(cell => unicode.trim(cell))
+    var cells: List<Text> = reader.row.map(cell => unicode.trim_where(cell, is_padding))
 
     // A spreadsheet pads short rows, and writes a blank one as commas.
     while cells.last() == "" { _ = cells.pop() }
@@ -76,8 +76,11 @@ fn read_rows(text: Str) -> List<Row> {
   rows
 }
 
+// A line break is kept, to be refused, since it may mean that a stray quote has joined two rows.
+fn is_padding(c: Char) -> Bool { c.is_space() and c != '\n' and c != '\r' }
+
 fn is_header(cells: [Text]) -> Bool {
-  cells.get(1) is some(title) and title.equals_no_case_ascii("origin")
+  cells.get(1) is some(title) and unicode.trim(title).equals_no_case_ascii("origin")
 }
 
 fn read_row(line: Int, cells: [Text]) -> Row {

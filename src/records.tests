@@ -72,6 +72,7 @@ test "a plant's row never runs on to a second line, wherever the break is" {
 
 test "only the first row that isn't blank can be a header" {
   expect mistake_in("\n,,\nplant,origin\nA,founder") == "accepted"
+  expect mistake_in("\"plant\nname\",\"origin\n\"\nA,founder") == "accepted"
   expect mistake_in("plant,origin\nGala,origin\nA,founder")
     == `2: "origin" isn't an origin: write founder, cross, selfing or clone`
 }
