@@ -8,6 +8,10 @@
   thousands of old plants can take quadratic time and memory, and some tens of thousands of them can
   exhaust the memory (README.md, Speed). It's attempted anyway, and not refused, since SPEC.md gives
   no limit.
+- Does a shallow pedigree with thousands of parents in each generation have to be fast? Every
+  inbreeding in 10 generations of 10,000 random crosses takes 2 minutes and 3 GB. Tracing each
+  plant's own ancestors should suit that shape, but is quadratic on deep lines, so it would be a
+  second method beside this one, with its own proof.
 - Should names that are merely similar be reported as a repeat? `Gala` and `gala`, `Cox's` and
   `Cox’s`, or a Latin and a Cyrillic `A` are different plants if each has a row. With just one row,
   the other spelling is reported as not listed.
@@ -36,4 +40,6 @@
   cell is refused, even at its edge, unless it's in the header.
 - A name can't be empty or `?`, or hold a tab, a line break or another control character. On the
   command line, one that starts with a dash goes after `--`.
+- Cells are separated by commas, and lines end in LF or CR LF. An export with semicolons, with lone
+  CRs or in another encoding than UTF-8 is refused.
 - An empty file is a pedigree with no plants.

@@ -39,8 +39,8 @@ A plant that's its own ancestor is rejected, with the loop:
       line 1: "A" comes from "B"
       line 2: "B" comes from "A"
 
-The exit code is 1 for a mistake in the pedigree or a name that isn't in it, and 2 for a wrong
-command line or a file that can't be read.
+The exit code is 1 for a mistake in the pedigree or a name that isn't in it, 2 for a wrong command
+line or a file that can't be read, and 101 if the answers couldn't be written.
 
 ## Speed
 Only the pairs of plants that an answer depends on are worked out, once each, and their numbers are
@@ -51,18 +51,21 @@ with only two plants in each generation is still wide if it comes back to thousa
 
 | Pedigree | Question | Time | Memory |
 |-|-|-|-|
-| 100,000 generations of selfing | the last one's inbreeding | 0.2 s | 35 MB |
+| 100,000 generations of selfing | the last one's inbreeding | 0.2 s | 40 MB |
 | 40,000 generations of selfing | every inbreeding | 8 s | 220 MB |
 | 1,000 generations of 100 random crosses | every inbreeding | 2 s | 370 MB |
 | 30 generations of 1,000 random crosses | every inbreeding | 8 s | 320 MB |
-| two lines that take in the same 100,000 founders, in opposite orders | every inbreeding | 0.3 s | 110 MB |
+| 30 generations of 10,000 crosses, among 200 parents each | every inbreeding | 0.6 s | 180 MB |
+| 10 generations of 10,000 random crosses | one inbreeding | 0.1 s | 50 MB |
+| the same | every inbreeding | 2 min | 3.1 GB |
+| two lines that take in the same 100,000 founders, in opposite orders | every inbreeding | 0.3 s | 120 MB |
 | the same, with 8,000 founders | the kinship of the lines' ends | 2 s | 260 MB |
 | the same, with 32,000 founders in a random order | every inbreeding | 10 s | 1.4 GB |
 | the same, with 8,000 half siblings in place of founders | every inbreeding | 19 s | 2.6 GB |
 
 The last three take about four times the memory, and at least four times as long, at twice the size,
-as does printing every generation of a selfed line. The command sets no limit, so a large enough one
-runs out of memory.
+as does printing every generation of a selfed line. Doubling the parents in each generation does
+about the same. The command sets no limit, so a large enough pedigree runs out of memory.
 
 ## What's proved
 The proofs begin once the text has been split into rows of cells, and end at the lines that are
@@ -77,8 +80,8 @@ Reading ([src/meaning.stet](src/meaning.stet) says what the rows mean):
   the right names and its row's line number, and each plant does come from the next.
 
 Answers:
-- Each command prints one answer for each question, about the plants that were named, and a run
-  that's refused prints none.
+- Each command prints one answer for each question, about the plants that were named, and nothing
+  else. A run that's refused prints none, and doesn't exit with 0.
 - Each answer is exactly what the textbook recurrence in [src/genetics.stet](src/genetics.stet)
   gives, lies between 0 and 1, is in lowest terms and has the right digits.
 - Once a pedigree is accepted, working out its fractions never panics and always ends. That doesn't
@@ -101,7 +104,7 @@ Only tested:
   rows and the header. Drawn pedigrees are written as shuffled files, with and without mistakes, and
   run through both commands.
 - Which spellings are the same name. The proofs take that from [src/name.stet](src/name.stet).
-- The command line, the exit codes, the wording of the other messages, and that a message reaches
-  standard error.
+- The command line, which exit code a refusal has, the wording of the other messages, and that a
+  message reaches standard error.
 - Speed. [test/large.py](test/large.py) runs pedigrees of up to 100,000 generations under a time
   limit, and drawn ones of 600 plants. Memory is only measured by hand.
