@@ -20,12 +20,16 @@ It's CSV in UTF-8, as a spreadsheet exports it, with a row for each plant, in an
 | Row | The plant is |
 |-|-|
 | `NAME,founder` | not inbred, and unrelated to every other founder |
+| `NAME,pure` | a pure-line founder: its two gene copies are the same copy, and it's unrelated to every other founder |
 | `NAME,cross,PARENT,PARENT` | a seedling of two parents |
 | `NAME,selfing,PARENT` | a seedling of one self-pollinated parent |
+| `NAME,doubled,PARENT` | a doubled haploid: one copy is drawn from PARENT, and both of its copies are that one |
 | `NAME,clone,SOURCE` | genetically the same individual as its source |
 
 - Write `?` for an unknown parent. Each `?` is a different, unrelated founder, so if two plants share
   an unknown parent, give it a name and a `founder` row. Any other parent needs a row of its own.
+- A pure line or a doubled haploid has an inbreeding of 1. Each doubled haploid is a separate draw,
+  so two from one parent aren't clones.
 - Names are case-sensitive, and may have spaces. Put double quotes around one that has a comma.
 - Two spellings are the same name if they differ only in invisible characters, in the kind or number
   of spaces between words, or in whether an accent is typed as a character of its own. An answer is
@@ -72,7 +76,7 @@ The proofs begin once the text has been split into rows of cells, and end at the
 printed. They rely on the claims of Stet's own libraries, and on there being enough memory.
 
 Reading ([src/meaning.stet](src/meaning.stet) says what the rows mean):
-- A row is accepted just if it's one of the four kinds above, with a name that's allowed.
+- A row is accepted just if it's one of the kinds above, with a name that's allowed.
 - Each plant has its row's origin and the parents that its row names. Each `?` is a founder of its
   own.
 - Well-formed rows are refused just if a name is listed twice, a parent isn't listed, or a plant is

@@ -15,13 +15,14 @@ pub spec fn kinship(tree: Pedigree, a: Plant, b: Plant) -> Ratio {
 
   // `a` is the later of the two, so it isn't an ancestor of `b`, and its copy can be traced back.
   match tree.origins[a] {
-    :founder => whole(0)
+    :founder | :pure => whole(0)
     :cross(first, second) => mean(kinship(tree, first, b), kinship(tree, second, b))
-    :selfing(source) | :clone(source) => kinship(tree, source, b)
+    :selfing(source) | :doubled(source) | :clone(source) => kinship(tree, source, b)
   }
 }
 
-// The kinship of a plant's parents. A clone has the parents of its source.
+// The chance that a plant's own two copies descend from the same copy. For a seedling, that's the
+// kinship of its parents.
 pub spec fn inbreeding(tree: Pedigree, plant: Plant) -> Ratio {
   decreases (2 * tree.rank[plant], 0)
   require plant < tree.origins.size
@@ -29,6 +30,7 @@ pub spec fn inbreeding(tree: Pedigree, plant: Plant) -> Ratio {
 
   match tree.origins[plant] {
     :founder => whole(0)
+    :pure | :doubled(_) => whole(1)
     :cross(first, second) => kinship(tree, first, second)
     :selfing(parent) => kinship(tree, parent, parent)
     :clone(source) => inbreeding(tree, source)
@@ -51,12 +53,12 @@ pub proof fn apart_means_unrelated(tree: Pedigree, a: Plant, b: Plant) {
     apart_means_unrelated(tree, b, a)
   } else {
     match tree.origins[a] {
-      :founder => {}
+      :founder | :pure => {}
       :cross(first, second) => {
         apart_means_unrelated(tree, first, b)
         apart_means_unrelated(tree, second, b)
       }
-      :selfing(source) | :clone(source) => apart_means_unrelated(tree, source, b)
+      :selfing(source) | :doubled(source) | :clone(source) => apart_means_unrelated(tree, source, b)
     }
   }
 }
@@ -72,7 +74,7 @@ pub proof fn clone_is_its_source(tree: Pedigree, cutting: Plant, source: Plant, 
   kinship_is_symmetric(tree, source, other)
   if tree.rank[other] > tree.rank[cutting] {
     match tree.origins[other] {
-      :founder => {}
+      :founder | :pure => {}
       :cross(first, second) => {
         clone_is_its_source(tree, cutting, source, first)
         clone_is_its_source(tree, cutting, source, second)
@@ -81,7 +83,8 @@ pub proof fn clone_is_its_source(tree: Pedigree, cutting: Plant, source: Plant, 
         kinship_is_symmetric(tree, cutting, second)
         kinship_is_symmetric(tree, source, second)
       }
-      :selfing(parent) | :clone(parent) => clone_is_its_source(tree, cutting, source, parent)
+      :selfing(parent) | :doubled(parent) | :clone(parent) =>
+        clone_is_its_source(tree, cutting, source, parent)
     }
   }
 }

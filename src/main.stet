@@ -11,8 +11,10 @@ import ./relatedness
 //
 // FILE is CSV, or - for standard input. Each row is one of these, with ? for an unknown parent:
 //   NAME,founder
+//   NAME,pure
 //   NAME,cross,PARENT,PARENT
 //   NAME,selfing,PARENT
+//   NAME,doubled,PARENT
 //   NAME,clone,SOURCE
 type Command =
   | kinship(file: cli.FileOrDash, plant: Name, other: Name)  // print the kinship of two plants

@@ -102,7 +102,35 @@ test "an accent that's typed as one character or as two is the same name" with s
 
 test "the help shows the file's layout" with scenarios {
   with_tool(() => {
-    expect run_command("--help").stdout.contains("NAME,cross,PARENT,PARENT")
+    help = run_command("--help").stdout
+    for row in ["NAME,pure", "NAME,cross,PARENT,PARENT", "NAME,doubled,PARENT"] {
+      expect help.contains(row)
+    }
+  })
+}
+
+// ## Inbred lines
+
+test "each doubled haploid is a separate draw from its parent" with scenarios {
+  input = """
+    DH1,doubled,F1
+    DH2,doubled,F1
+    F1,cross,A,B
+    A,pure
+    B,founder
+    Cutting,clone,DH1
+    Sisters,cross,DH1,DH2
+    Twins,cross,DH1,Cutting
+    Back to A,cross,DH1,A
+    Back to B,cross,DH1,B
+    Stray,doubled,?
+    """
+
+  with_tool(() => {
+    expect run_command("inbreeding -", input) == printed(
+      "DH1\t1\nDH2\t1\nF1\t0\nA\t1\nB\t0\nCutting\t1\nSisters\t1/2\nTwins\t1\n"
+        + "Back to A\t1/2\nBack to B\t1/4\nStray\t1\n"
+    )
   })
 }
 

@@ -1,7 +1,7 @@
 // What a file's rows mean, for the claims in records.stet. None of this is built.
 part of records
 
-// Whether these cells are one of the four kinds of row in README.md, with a name that's allowed.
+// Whether these cells are one of the kinds of row in README.md, with a name that's allowed.
 spec fn is_well_formed(cells: [Text]) -> Bool {
   if cells.size < 2 or Name(cells[0]) == unknown_parent { return false }
   origin = cells[1].lower_ascii()
@@ -10,8 +10,8 @@ spec fn is_well_formed(cells: [Text]) -> Bool {
   })
     and (every at, cell in cells { at == 1 or not Name(cell).is_empty() })
     and match cells.size {
-      2 => origin == "founder"
-      3 => origin == "selfing" or origin == "clone"
+      2 => origin == "founder" or origin == "pure"
+      3 => origin == "selfing" or origin == "doubled" or origin == "clone"
       4 => origin == "cross"
       else => false
     }
@@ -52,9 +52,11 @@ spec fn says(rows: [Row], at: Int, origin: Origin) -> Bool {
 
   match origin {
     :founder => rows[at].kind is :founder
+    :pure => rows[at].kind is :pure
     :cross(first, second) =>
       rows[at].kind is :cross and is_parent(rows, at, 0, first) and is_parent(rows, at, 1, second)
     :selfing(parent) => rows[at].kind is :selfing and is_parent(rows, at, 0, parent)
+    :doubled(parent) => rows[at].kind is :doubled and is_parent(rows, at, 0, parent)
     :clone(source) => rows[at].kind is :clone and is_parent(rows, at, 0, source)
   }
 }

@@ -7,20 +7,29 @@ import ./pedigree { Origin }
 // possible way, and counts how often two copies have the same label.
 
 pub type Pick = Int where 0 <= it < 8
-pub type Event = found | cross(Pick, Pick) | self_pollinate(Pick) | cut(Pick)
 
-// Each plant comes from earlier ones. The model's work grows fourfold with each seedling, so any
-// after the fifth become clones.
+pub type Event =
+  | found
+  | found_pure
+  | cross(Pick, Pick)
+  | self_pollinate(Pick)
+  | double(Pick)
+  | cut(Pick)
+
+// Each plant comes from earlier ones. The model's work grows fourfold with each seedling or
+// doubled haploid, so any after the fifth become clones.
 pub fn grow(events: [Event]) -> List<Origin> {
   var origins: List<Origin> = [:founder], seedlings = 0
   for event in events.first_items(8) {
     n = origins.size
-    if event is :cross(_, _) | :self_pollinate(_) { seedlings += 1 }
+    if event is :cross(_, _) | :self_pollinate(_) | :double(_) { seedlings += 1 }
     origins.push(match event {
       :found => :founder
+      :found_pure => :pure
       :cross(a, b) if seedlings <= 5 => :cross(a % n, b % n)
       :self_pollinate(a) if seedlings <= 5 => :selfing(a % n)
-      :cut(a) | :cross(a, _) | :self_pollinate(a) => :clone(a % n)
+      :double(a) if seedlings <= 5 => :doubled(a % n)
+      :cut(a) | :cross(a, _) | :self_pollinate(a) | :double(a) => :clone(a % n)
     })
   }
 
@@ -33,25 +42,27 @@ fn drop_genes(origins: [Origin], coins: Int) -> List<[Int; 2]> {
   for plant, origin in origins {
     genes.push(match origin {
       :founder => [2 * plant, 2 * plant + 1]
+      :pure => [2 * plant, 2 * plant]
       :cross(a, b) => [genes[a][left % 2], genes[b][left / 2 % 2]]
       :selfing(a) => [genes[a][left % 2], genes[a][left / 2 % 2]]
+      :doubled(a) => [genes[a][left % 2], genes[a][left % 2]]
       :clone(a) => genes[a]
     })
 
-    if origin is :cross(_, _) | :selfing(_) { left /= 4 }
+    if origin is :cross(_, _) | :selfing(_) | :doubled(_) { left /= 4 }
   }
 
   genes
 }
 
 pub fn every_inheritance(origins: [Origin]) -> List<List<[Int; 2]>> {
-  seedlings = origins.count(origin => origin is :cross(_, _) | :selfing(_))
+  seedlings = origins.count(origin => origin is :cross(_, _) | :selfing(_) | :doubled(_))
   List.filled_by(1 << (2 * seedlings), coins => drop_genes(origins, coins))
 }
 
 pub fn chance(hits: Int, total: Int) -> Text {
   common = hits.gcd(total)
-  if hits == 0 { "0" } else { "{hits / common}/{total / common}" }
+  if common == total { "{hits / total}" } else { "{hits / common}/{total / common}" }
 }
 
 pub fn counted_inbreeding(outcomes: [List<[Int; 2]>], plant: Int) -> Text {
@@ -71,10 +82,12 @@ pub fn tangled(edit rng: random.Rng, size: Size) -> List<Origin> {
   for n in 1..size {
     a = n - 1 - rng.below(min(n, reach))
     b = n - 1 - rng.below(min(n, reach))
-    origins.push(match rng.below(8) {
+    origins.push(match rng.below(10) {
       0 => :founder
       1 => :clone(a)
       2 | 3 => :selfing(a)
+      4 => :pure
+      5 => :doubled(a)
       else => :cross(a, b)
     })
   }
@@ -90,9 +103,9 @@ pub fn full_table(origins: [Origin]) -> List<List<Int>> {
   for plant, origin in origins {
     for other in 0..plant {
       shared[plant][other] = match origin {
-        :founder => 0
+        :founder | :pure => 0
         :cross(a, b) => (shared[a][other] + shared[b][other]) / 2
-        :selfing(a) | :clone(a) => shared[a][other]
+        :selfing(a) | :doubled(a) | :clone(a) => shared[a][other]
       }
 
       shared[other][plant] = shared[plant][other]
@@ -100,6 +113,7 @@ pub fn full_table(origins: [Origin]) -> List<List<Int>> {
 
     shared[plant][plant] = match origin {
       :founder => certain / 2
+      :pure | :doubled(_) => certain
       :cross(a, b) => (certain + shared[a][b]) / 2
       :selfing(a) => (certain + shared[a][a]) / 2
       :clone(a) => shared[a][a]

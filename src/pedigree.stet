@@ -5,22 +5,28 @@ import ./spans { Span }
 // A plant's position in its pedigree's list of origins.
 pub type Plant = Size
 
-pub type Origin = founder | cross(Plant, Plant) | selfing(Plant) | clone(Plant)
+pub type Origin =
+  | founder
+  | pure  // A founder whose two gene copies are the same copy
+  | cross(Plant, Plant)
+  | selfing(Plant)
+  | doubled(Plant)  // Both of its copies are one that's drawn from this parent.
+  | clone(Plant)
 
 // The plants that this one came from directly. A clone's source counts as one.
 pub fn Origin.sources(self) -> List<Plant> {
   match self {
-    :founder => []
+    :founder | :pure => []
     :cross(first, second) => [first, second]
-    :selfing(source) | :clone(source) => [source]
+    :selfing(source) | :doubled(source) | :clone(source) => [source]
   }
 }
 
 pub fn Origin.comes_from(self, plant: Int) -> Bool {
   match self {
-    :founder => false
+    :founder | :pure => false
     :cross(first, second) => plant == first or plant == second
-    :selfing(source) | :clone(source) => plant == source
+    :selfing(source) | :doubled(source) | :clone(source) => plant == source
   }
 }
 
@@ -46,17 +52,17 @@ pub fn Pedigree.may_be_related(self, a: Plant, b: Plant) -> Bool { @spans[a].ove
 fn holds_sources(spans: [Span], plant: Plant, origin: Origin) -> Bool {
   span = spans[plant]
   span.low <= span.high and match origin {
-    :founder => true
+    :founder | :pure => true
     :cross(first, second) => span.holds(spans[first]) and span.holds(spans[second])
-    :selfing(source) | :clone(source) => span.holds(spans[source])
+    :selfing(source) | :doubled(source) | :clone(source) => span.holds(spans[source])
   }
 }
 
 fn follows_sources(rank: [Size], plant: Plant, origin: Origin) -> Bool {
   match origin {
-    :founder => true
+    :founder | :pure => true
     :cross(first, second) => is_before(rank, first, plant) and is_before(rank, second, plant)
-    :selfing(source) | :clone(source) => is_before(rank, source, plant)
+    :selfing(source) | :doubled(source) | :clone(source) => is_before(rank, source, plant)
   }
 }
 

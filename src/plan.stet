@@ -65,10 +65,11 @@ pub spec fn has_inputs(tree: Pedigree, rows: [Row], plant: Plant, partner: Plant
   require plant < rows.size, partner < rows.size, rows.size == tree.origins.size
 
   match tree.origins[plant] {
-    :founder => true
+    :founder | :pure => true
     :cross(first, second) if plant == partner => can_read(tree, rows, plant, first, second)
     :cross(first, second) =>
       can_read(tree, rows, plant, first, partner) and can_read(tree, rows, plant, second, partner)
+    :doubled(parent) => plant == partner or can_read(tree, rows, plant, parent, partner)
     :selfing(source) | :clone(source) =>
       can_read(tree, rows, plant, source, if plant == partner { source } else { partner })
   }
@@ -181,12 +182,13 @@ fn add_inputs(tree: Pedigree, edit rows: List<Row>, plant: Plant) {
     invariant every done in partners[..at] { has_inputs(tree, rows, plant, done) }
 
     match tree.origins[plant] {
-      :founder => {}
+      :founder | :pure => {}
       :cross(first, second) if plant == partner => add_input(tree, edit rows, plant, first, second)
       :cross(first, second) => {
         add_input(tree, edit rows, plant, first, partner)
         add_input(tree, edit rows, plant, second, partner)
       }
+      :doubled(parent) => if plant != partner { add_input(tree, edit rows, plant, parent, partner) }
       :selfing(source) | :clone(source) => {
         add_input(tree, edit rows, plant, source, if plant == partner { source } else { partner })
       }
@@ -229,6 +231,11 @@ test "only the pairs that an answer depends on are planned" {
   tree = Pedigree([:founder, :selfing(0), :selfing(1), :selfing(2), :founder])
   rows = rows_for(tree, [Pair.of(tree, 1, 2), Pair.of(tree, 2, 1)])
   expect rows.map(row => row.partners) == [[0], [1], [1], [], []]
+}
+
+test "a doubled haploid's own inbreeding isn't traced back" {
+  tree = Pedigree([:founder, :selfing(0), :doubled(1)])
+  expect rows_for(tree, [Pair.of(tree, 2, 2)]).map(row => row.partners) == [[], [], [2]]
 }
 
 test "a row can be dropped after the last row that reads it" {

@@ -20,11 +20,13 @@ pub type Records {
 
 pub data Mistake { line: Int, message: Text }
 
-table Kind | parent_count: Size | takes: Str {
-  founder  | 0                  | "no parents"
-  cross    | 2                  | "two parents"
-  selfing  | 1                  | "one parent"
-  clone    | 1                  | "one source"
+table Kind | noun: Str         | parent_count: Size | takes: Str {
+  founder  | "founder"         | 0                  | "no parents"
+  pure     | "pure line"       | 0                  | "no parents"
+  cross    | "cross"           | 2                  | "two parents"
+  selfing  | "selfing"         | 1                  | "one parent"
+  doubled  | "doubled haploid" | 1                  | "one parent"
+  clone    | "clone"           | 1                  | "one source"
 }
 
 type Row { line: Int, spelling: Text, name: Name, kind: Kind, parents: List<Name> }
@@ -107,18 +109,18 @@ fn read_row(line: Int, cells: [Text]) -> Row {
 
   kind = Kind.from_name(origin.lower_ascii()) else fail Mistake {
     line,
-    message: "\"{origin}\" isn't an origin: write founder, cross, selfing or clone",
+    message: "\"{origin}\" isn't an origin: write founder, pure, cross, selfing, doubled or clone",
   }
 
   parents = cells[2..].map(cell => Name(cell))
   if parents.size > kind.parent_count {
-    fail Mistake { line, message: "a {kind.name} has {kind.takes}" }
+    fail Mistake { line, message: "a {kind.noun} has {kind.takes}" }
   }
 
   if parents.size < kind.parent_count or parents.any(parent => parent.is_empty()) {
     fail Mistake {
       line,
-      message: "a {kind.name} needs {kind.takes} (write {unknown_parent} if one is unknown)",
+      message: "a {kind.noun} needs {kind.takes} (write {unknown_parent} if one is unknown)",
     }
   }
 
@@ -182,8 +184,10 @@ fn find_origins(rows: [Row], plants: Map<Name, Plant>) -> List<Origin> {
 
     origins[at] = match row.kind {
       :founder => :founder
+      :pure => :pure
       :cross => :cross(parents[0], parents[1])
       :selfing => :selfing(parents[0])
+      :doubled => :doubled(parents[0])
       :clone => :clone(parents[0])
     }
   }

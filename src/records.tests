@@ -4,9 +4,10 @@ fn mistake_in(text: Str) -> Text {
 }
 
 test "each kind of plant is read, and may come before its parents" {
-  records = parse("D,clone,C\nA,founder\nB,selfing,A\nC,cross,A,B")
-  expect records.spellings == ["D", "A", "B", "C"]
-  expect records.tree.origins == [:clone(3), :founder, :selfing(1), :cross(1, 2)]
+  records = parse("D,clone,C\nA,founder\nB,selfing,A\nC,cross,A,B\nE,doubled,F\nF,pure")
+  expect records.spellings == ["D", "A", "B", "C", "E", "F"]
+  expect records.tree.origins
+    == [:clone(3), :founder, :selfing(1), :cross(1, 2), :doubled(5), :pure]
 }
 
 test "a spreadsheet's export is read" {
@@ -45,9 +46,13 @@ test "a malformed row is reported with its line" {
   expect mistake_in(each("\u{200b},founder", "?\u{200b},founder"))
     == "1: a plant needs a name, which can't be ?"
   expect mistake_in("A,founder\nB,origin")
-    == `2: "origin" isn't an origin: write founder, cross, selfing or clone`
+    == `2: "origin" isn't an origin: write founder, pure, cross, selfing, doubled or clone`
   expect mistake_in("A,founder,B") == "1: a founder has no parents"
   expect mistake_in("A,selfing,?,?") == "1: a selfing has one parent"
+  expect mistake_in("A,pure,?") == "1: a pure line has no parents"
+  expect mistake_in("A,doubled,?,?") == "1: a doubled haploid has one parent"
+  expect mistake_in("A,doubled")
+    == "1: a doubled haploid needs one parent (write ? if one is unknown)"
   expect mistake_in("A,clone") == "1: a clone needs one source (write ? if one is unknown)"
   expect mistake_in(each("A,cross,?", "A,cross,,?", "A,cross,?,", "A,cross,?,\u{200b}"))
     == "1: a cross needs two parents (write ? if one is unknown)"
@@ -74,7 +79,7 @@ test "only the first row that isn't blank can be a header" {
   expect mistake_in("\n,,\nplant,origin\nA,founder") == "accepted"
   expect mistake_in("\"plant\nname\",\"origin\n\"\nA,founder") == "accepted"
   expect mistake_in("plant,origin\nGala,origin\nA,founder")
-    == `2: "origin" isn't an origin: write founder, cross, selfing or clone`
+    == `2: "origin" isn't an origin: write founder, pure, cross, selfing, doubled or clone`
 }
 
 test "a misspelled parent or a repeated name is reported" {

@@ -113,9 +113,10 @@ spec fn Table.has_inputs(self, tree: Pedigree, plant: Plant, partner: Plant) -> 
   require plant < tree.origins.size, partner < tree.origins.size
 
   match tree.origins[plant] {
-    :founder => true
+    :founder | :pure => true
     :cross(first, second) if plant == partner => @knows(tree, first, second)
     :cross(first, second) => @knows(tree, first, partner) and @knows(tree, second, partner)
+    :doubled(parent) => plant == partner or @knows(tree, parent, partner)
     :selfing(source) | :clone(source) =>
       @knows(tree, source, if plant == partner { source } else { partner })
   }
@@ -138,6 +139,7 @@ fn Table.work_out(self, tree: Pedigree, plant: Plant, partner: Plant) -> Fractio
   if plant == partner {
     return match tree.origins[plant] {
       :founder => Fraction.whole(0)
+      :pure | :doubled(_) => Fraction.whole(1)
       :cross(first, second) => @kinship(tree, first, second)
       :selfing(parent) => @kinship(tree, parent, parent)
       :clone(source) => @get(tree, Pair { later: source, earlier: source })
@@ -145,7 +147,7 @@ fn Table.work_out(self, tree: Pedigree, plant: Plant, partner: Plant) -> Fractio
   }
 
   match tree.origins[plant] {
-    :founder => Fraction.whole(0)
+    :founder | :pure => Fraction.whole(0)
     :cross(first, second) => {
       by_first = @kinship(tree, first, partner)
       by_second = @kinship(tree, second, partner)
@@ -159,7 +161,7 @@ fn Table.work_out(self, tree: Pedigree, plant: Plant, partner: Plant) -> Fractio
       )
       value
     }
-    :selfing(source) | :clone(source) => @kinship(tree, source, partner)
+    :selfing(source) | :doubled(source) | :clone(source) => @kinship(tree, source, partner)
   }
 }
 

@@ -38,6 +38,12 @@ expect all_inbreeding([:founder, :selfing(0), :selfing(1), :selfing(2), :clone(3
 expect all_inbreeding([:founder, :clone(0), :clone(1), :cross(1, 2), :cross(0, 0), :selfing(0)])
   == ["0", "0", "0", "1/2", "1/2", "1/2"]
 
+test "a pure line or a doubled haploid is fully inbred, and so are its selfings and clones" {
+  line: List<Origin> = [:founder, each(:pure, :doubled(0)), :selfing(1), :clone(2), :selfing(3)]
+  expect all_inbreeding(line) == ["0", "1", "1", "1", "1"]
+  expect kinship_text(line, each(1, 4), 1) == "1"
+}
+
 test "repeated crossing of full siblings gives Wright's series" {
   var origins: List<Origin> = [:founder, :founder]
   for generation in 0..6 {
@@ -61,8 +67,10 @@ fn renumbered(origins: [Origin], number: [Plant]) -> List<Origin> {
   for plant, origin in origins {
     moved[number[plant]] = match origin {
       :founder => :founder
+      :pure => :pure
       :cross(a, b) => :cross(number[a], number[b])
       :selfing(a) => :selfing(number[a])
+      :doubled(a) => :doubled(number[a])
       :clone(a) => :clone(number[a])
     }
   }

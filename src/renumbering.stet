@@ -22,8 +22,10 @@ pub spec fn renumbered(tree: Pedigree, number: [Plant], plant: Plant) -> Origin 
 
   match tree.origins[plant] {
     :founder => :founder
+    :pure => :pure
     :cross(first, second) => :cross(number[first], number[second])
     :selfing(parent) => :selfing(number[parent])
+    :doubled(parent) => :doubled(number[parent])
     :clone(source) => :clone(number[source])
   }
 }
@@ -42,7 +44,7 @@ pub proof fn keeps_kinship(tree: Pedigree, other: Pedigree, number: [Plant], a: 
     later_is_no_ancestor(tree, other, number, a, b)
     either_can_be_traced(other, number[a], number[b])
     match tree.origins[a] {
-      :founder => {}
+      :founder | :pure => {}
       :cross(first, second) => {
         keeps_kinship(tree, other, number, first, b)
         keeps_kinship(tree, other, number, second, b)
@@ -54,7 +56,7 @@ pub proof fn keeps_kinship(tree: Pedigree, other: Pedigree, number: [Plant], a: 
           kinship(tree, second, b),
         )
       }
-      :selfing(source) | :clone(source) => {
+      :selfing(source) | :doubled(source) | :clone(source) => {
         keeps_kinship(tree, other, number, source, b)
         ratio.equals_is_transitive(
           found,
@@ -72,7 +74,7 @@ pub proof fn keeps_inbreeding(tree: Pedigree, other: Pedigree, number: [Plant], 
   claim inbreeding(other, number[plant]).equals(inbreeding(tree, plant))
 
   match tree.origins[plant] {
-    :founder => {}
+    :founder | :pure | :doubled(_) => {}
     :cross(first, second) => keeps_kinship(tree, other, number, first, second)
     :selfing(parent) => keeps_kinship(tree, other, number, parent, parent)
     :clone(source) => keeps_inbreeding(tree, other, number, source)
@@ -85,9 +87,9 @@ spec fn descends(tree: Pedigree, plant: Plant, ancestor: Plant) -> Bool {
   require plant < tree.origins.size
 
   plant == ancestor or match tree.origins[plant] {
-    :founder => false
+    :founder | :pure => false
     :cross(first, second) => descends(tree, first, ancestor) or descends(tree, second, ancestor)
-    :selfing(source) | :clone(source) => descends(tree, source, ancestor)
+    :selfing(source) | :doubled(source) | :clone(source) => descends(tree, source, ancestor)
   }
 }
 
@@ -104,12 +106,13 @@ proof fn later_is_no_ancestor(
   claim not descends(other, number[b], number[a])
 
   match tree.origins[b] {
-    :founder => {}
+    :founder | :pure => {}
     :cross(first, second) => {
       later_is_no_ancestor(tree, other, number, a, first)
       later_is_no_ancestor(tree, other, number, a, second)
     }
-    :selfing(source) | :clone(source) => later_is_no_ancestor(tree, other, number, a, source)
+    :selfing(source) | :doubled(source) | :clone(source) =>
+      later_is_no_ancestor(tree, other, number, a, source)
   }
 }
 
@@ -119,9 +122,9 @@ spec fn traced(tree: Pedigree, a: Plant, b: Plant) -> Ratio {
   claim result.is_chance()
 
   match tree.origins[a] {
-    :founder => whole(0)
+    :founder | :pure => whole(0)
     :cross(first, second) => mean(kinship(tree, first, b), kinship(tree, second, b))
-    :selfing(source) | :clone(source) => kinship(tree, source, b)
+    :selfing(source) | :doubled(source) | :clone(source) => kinship(tree, source, b)
   }
 }
 
@@ -133,7 +136,7 @@ proof fn either_can_be_traced(tree: Pedigree, a: Plant, b: Plant) {
 
   if tree.rank[a] < tree.rank[b] {
     match tree.origins[b] {
-      :founder => {}
+      :founder | :pure => {}
       :cross(first, second) => {
         either_can_be_traced(tree, a, first)
         either_can_be_traced(tree, a, second)
@@ -146,9 +149,9 @@ proof fn either_can_be_traced(tree: Pedigree, a: Plant, b: Plant) {
         )
         traced_through_cross(tree, a, b, first, second)
       }
-      :selfing(source) | :clone(source) => {
+      :selfing(source) | :doubled(source) | :clone(source) => {
         either_can_be_traced(tree, a, source)
-        if tree.origins[a] is :selfing(parent) | :clone(parent) {
+        if tree.origins[a] is :selfing(parent) | :doubled(parent) | :clone(parent) {
           kinship_is_symmetric(tree, parent, source)
         }
       }
@@ -162,7 +165,7 @@ proof fn traced_through_cross(tree: Pedigree, a: Plant, b: Plant, first: Plant, 
   claim mean(traced(tree, a, first), traced(tree, a, second)).equals(traced(tree, a, b))
 
   match tree.origins[a] {
-    :founder => {}
+    :founder | :pure => {}
     :cross(mother, father) => {
       kinship_is_symmetric(tree, mother, first)
       kinship_is_symmetric(tree, mother, second)
@@ -176,6 +179,6 @@ proof fn traced_through_cross(tree: Pedigree, a: Plant, b: Plant, first: Plant, 
       )
       prove mean(traced(tree, a, first), traced(tree, a, second)) == traced(tree, a, b)
     }
-    :selfing(_) | :clone(_) => {}
+    :selfing(_) | :doubled(_) | :clone(_) => {}
   }
 }

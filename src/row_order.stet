@@ -124,7 +124,7 @@ proof fn origin_is_kept(
       parent_is_kept(rows, moved, relisted, place, at, 0, first, new_first)
       parent_is_kept(rows, moved, relisted, place, at, 1, second, new_second)
     }
-    (:selfing(was), :selfing(now)) | (:clone(was), :clone(now)) =>
+    (:selfing(was), :selfing(now)) | (:doubled(was), :doubled(now)) | (:clone(was), :clone(now)) =>
       parent_is_kept(rows, moved, relisted, place, at, 0, was, now)
     else => {}
   }

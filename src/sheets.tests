@@ -53,8 +53,10 @@ pub fn respell(edit rng: random.Rng, edit entries: List<Entry>) {
 fn describe(origin: Origin) -> (Text, List<Int>) {
   match origin {
     :founder => ("founder", [])
+    :pure => ("pure", [])
     :cross(a, b) => ("cross", [a, b])
     :selfing(a) => ("selfing", [a])
+    :doubled(a) => ("doubled", [a])
     :clone(a) => ("clone", [a])
   }
 }

@@ -16,12 +16,12 @@ pub fn find(origins: [Origin], ancestry: graph.Graph, sources_first: [Plant]) ->
   for label, node in longest_lines_first(origins, ancestry, sources_first) {
     plant = Plant(node)
     spans[plant] = match origins[plant] {
-      :founder => Span { low: label, high: label }
+      :founder | :pure => Span { low: label, high: label }
       :cross(first, second) => Span {
         low: min(spans[first].low, spans[second].low),
         high: max(spans[first].high, spans[second].high),
       }
-      :selfing(source) | :clone(source) => spans[source]
+      :selfing(source) | :doubled(source) | :clone(source) => spans[source]
     }
   }
 
