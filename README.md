@@ -22,6 +22,7 @@ It's CSV in UTF-8, as a spreadsheet exports it, with a row for each plant, in an
 | `NAME,founder` | not inbred, and unrelated to every other founder |
 | `NAME,pure` | a pure-line founder: its two gene copies are the same copy, and it's unrelated to every other founder |
 | `NAME,cross,PARENT,PARENT` | a seedling of two parents |
+| `NAME,backcross,PLANT,RECURRENT` | a seedling of PLANT and RECURRENT |
 | `NAME,selfing,PARENT` | a seedling of one self-pollinated parent |
 | `NAME,doubled,PARENT` | a doubled haploid: one copy is drawn from PARENT, and both of its copies are that one |
 | `NAME,clone,SOURCE` | genetically the same individual as its source |

@@ -13,6 +13,7 @@ import ./relatedness
 //   NAME,founder
 //   NAME,pure
 //   NAME,cross,PARENT,PARENT
+//   NAME,backcross,PLANT,RECURRENT
 //   NAME,selfing,PARENT
 //   NAME,doubled,PARENT
 //   NAME,clone,SOURCE

@@ -12,7 +12,7 @@ spec fn is_well_formed(cells: [Text]) -> Bool {
     and match cells.size {
       2 => origin == "founder" or origin == "pure"
       3 => origin == "selfing" or origin == "doubled" or origin == "clone"
-      4 => origin == "cross"
+      4 => origin == "cross" or origin == "backcross"
       else => false
     }
 }
@@ -53,8 +53,9 @@ spec fn says(rows: [Row], at: Int, origin: Origin) -> Bool {
   match origin {
     :founder => rows[at].kind is :founder
     :pure => rows[at].kind is :pure
-    :cross(first, second) =>
-      rows[at].kind is :cross and is_parent(rows, at, 0, first) and is_parent(rows, at, 1, second)
+    :cross(first, second) => rows[at].kind is :cross | :backcross
+      and is_parent(rows, at, 0, first)
+      and is_parent(rows, at, 1, second)
     :selfing(parent) => rows[at].kind is :selfing and is_parent(rows, at, 0, parent)
     :doubled(parent) => rows[at].kind is :doubled and is_parent(rows, at, 0, parent)
     :clone(source) => rows[at].kind is :clone and is_parent(rows, at, 0, source)

@@ -20,13 +20,14 @@ pub type Records {
 
 pub data Mistake { line: Int, message: Text }
 
-table Kind | noun: Str         | parent_count: Size | takes: Str {
-  founder  | "founder"         | 0                  | "no parents"
-  pure     | "pure line"       | 0                  | "no parents"
-  cross    | "cross"           | 2                  | "two parents"
-  selfing  | "selfing"         | 1                  | "one parent"
-  doubled  | "doubled haploid" | 1                  | "one parent"
-  clone    | "clone"           | 1                  | "one source"
+table Kind  | noun: Str         | parent_count: Size | takes: Str {
+  founder   | "founder"         | 0                  | "no parents"
+  pure      | "pure line"       | 0                  | "no parents"
+  cross     | "cross"           | 2                  | "two parents"
+  backcross | "backcross"       | 2                  | "two parents"
+  selfing   | "selfing"         | 1                  | "one parent"
+  doubled   | "doubled haploid" | 1                  | "one parent"
+  clone     | "clone"           | 1                  | "one source"
 }
 
 type Row { line: Int, spelling: Text, name: Name, kind: Kind, parents: List<Name> }
@@ -109,7 +110,7 @@ fn read_row(line: Int, cells: [Text]) -> Row {
 
   kind = Kind.from_name(origin.lower_ascii()) else fail Mistake {
     line,
-    message: "\"{origin}\" isn't an origin: write founder, pure, cross, selfing, doubled or clone",
+    message: "\"{origin}\" isn't an origin: write founder, pure, cross, backcross, selfing, doubled or clone",
   }
 
   parents = cells[2..].map(cell => Name(cell))
@@ -185,7 +186,7 @@ fn find_origins(rows: [Row], plants: Map<Name, Plant>) -> List<Origin> {
     origins[at] = match row.kind {
       :founder => :founder
       :pure => :pure
-      :cross => :cross(parents[0], parents[1])
+      :cross | :backcross => :cross(parents[0], parents[1])
       :selfing => :selfing(parents[0])
       :doubled => :doubled(parents[0])
       :clone => :clone(parents[0])

@@ -10,6 +10,10 @@ test "each kind of plant is read, and may come before its parents" {
     == [:clone(3), :founder, :selfing(1), :cross(1, 2), :doubled(5), :pure]
 }
 
+test "one backcross is a cross, whether or not its parents are related" {
+  expect parse("A,pure\nB,pure\nC,backcross,A,B").tree.origins == [:pure, :pure, :cross(0, 1)]
+}
+
 test "a spreadsheet's export is read" {
   records = parse(
     "\u{feff}Plant,Origin,Mother,Father\r\n\"Cox, red\",Founder,,\r\n,,,\r\n\r\n"
@@ -46,7 +50,7 @@ test "a malformed row is reported with its line" {
   expect mistake_in(each("\u{200b},founder", "?\u{200b},founder"))
     == "1: a plant needs a name, which can't be ?"
   expect mistake_in("A,founder\nB,origin")
-    == `2: "origin" isn't an origin: write founder, pure, cross, selfing, doubled or clone`
+    == `2: "origin" isn't an origin: write founder, pure, cross, backcross, selfing, doubled or clone`
   expect mistake_in("A,founder,B") == "1: a founder has no parents"
   expect mistake_in("A,selfing,?,?") == "1: a selfing has one parent"
   expect mistake_in("A,pure,?") == "1: a pure line has no parents"
@@ -56,6 +60,8 @@ test "a malformed row is reported with its line" {
   expect mistake_in("A,clone") == "1: a clone needs one source (write ? if one is unknown)"
   expect mistake_in(each("A,cross,?", "A,cross,,?", "A,cross,?,", "A,cross,?,\u{200b}"))
     == "1: a cross needs two parents (write ? if one is unknown)"
+  expect mistake_in("A,backcross,?")
+    == "1: a backcross needs two parents (write ? if one is unknown)"
   expect mistake_in(each("A\tB,founder", "\"A\nB\",founder", "A,clone,\u{1b}[2J"))
     == "1: a cell has a tab, a line break or another control character"
   expect mistake_in("A,founder\n\"B,founder") == "2: a quote isn't closed"
@@ -79,7 +85,7 @@ test "only the first row that isn't blank can be a header" {
   expect mistake_in("\n,,\nplant,origin\nA,founder") == "accepted"
   expect mistake_in("\"plant\nname\",\"origin\n\"\nA,founder") == "accepted"
   expect mistake_in("plant,origin\nGala,origin\nA,founder")
-    == `2: "origin" isn't an origin: write founder, pure, cross, selfing, doubled or clone`
+    == `2: "origin" isn't an origin: write founder, pure, cross, backcross, selfing, doubled or clone`
 }
 
 test "a misspelled parent or a repeated name is reported" {
