@@ -22,13 +22,18 @@ It's CSV in UTF-8, as a spreadsheet exports it, with a row for each plant, in an
 | `NAME,founder` | not inbred, and unrelated to every other founder |
 | `NAME,pure` | a pure-line founder: its two gene copies are the same copy, and it's unrelated to every other founder |
 | `NAME,cross,PARENT,PARENT` | a seedling of two parents |
-| `NAME,backcross,PLANT,RECURRENT` | a seedling of PLANT and RECURRENT |
+| `NAME,backcross,PLANT,RECURRENT,COUNT` | the last of COUNT crosses: PLANT with RECURRENT, that seedling with RECURRENT, and so on |
 | `NAME,selfing,PARENT` | a seedling of one self-pollinated parent |
+| `NAME,selfing,PARENT,,COUNT` | the last of COUNT generations of selfing from PARENT, with one plant in each |
 | `NAME,doubled,PARENT` | a doubled haploid: one copy is drawn from PARENT, and both of its copies are that one |
 | `NAME,clone,SOURCE` | genetically the same individual as its source |
 
 - Write `?` for an unknown parent. Each `?` is a different, unrelated founder, so if two plants share
   an unknown parent, give it a name and a `founder` row. Any other parent needs a row of its own.
+  A `?` isn't inbred. As RECURRENT, it's one founder for all of that row's crosses.
+- COUNT is always the fifth cell. It's a whole number from 1 to 100, and is 1 if it's empty or left
+  out. The unnamed plants within a count belong to that row alone, and can't be asked about. So if
+  two lines share their early generations, give the last one that they share a row.
 - A pure line or a doubled haploid has an inbreeding of 1. Each doubled haploid is a separate draw,
   so two from one parent aren't clones.
 - Names are case-sensitive, and may have spaces. Put double quotes around one that has a comma.

@@ -13,10 +13,13 @@ import ./relatedness
 //   NAME,founder
 //   NAME,pure
 //   NAME,cross,PARENT,PARENT
-//   NAME,backcross,PLANT,RECURRENT
-//   NAME,selfing,PARENT
+//   NAME,backcross,PLANT,RECURRENT,COUNT
+//   NAME,selfing,PARENT,,COUNT
 //   NAME,doubled,PARENT
 //   NAME,clone,SOURCE
+//
+// A pure line and a doubled haploid are fully inbred. COUNT is the number of generations, from 1 to
+// 100, and may be left out for 1.
 type Command =
   | kinship(file: cli.FileOrDash, plant: Name, other: Name)  // print the kinship of two plants
   // print the inbreeding of these plants, or of all

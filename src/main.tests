@@ -103,7 +103,10 @@ test "an accent that's typed as one character or as two is the same name" with s
 test "the help shows the file's layout" with scenarios {
   with_tool(() => {
     help = run_command("--help").stdout
-    for row in ["NAME,pure", "NAME,cross,PARENT,PARENT", "NAME,doubled,PARENT"] {
+    for row in [
+      "NAME,pure", "NAME,cross,PARENT,PARENT", "NAME,backcross,PLANT,RECURRENT,COUNT",
+      "NAME,selfing,PARENT,,COUNT", "NAME,doubled,PARENT",
+    ] {
       expect help.contains(row)
     }
   })
@@ -131,6 +134,75 @@ test "each doubled haploid is a separate draw from its parent" with scenarios {
       "DH1\t1\nDH2\t1\nF1\t0\nA\t1\nB\t0\nCutting\t1\nSisters\t1/2\nTwins\t1\n"
         + "Back to A\t1/2\nBack to B\t1/4\nStray\t1\n"
     )
+  })
+}
+
+test "pure lines are backcrossed and selfed for several generations in one row" with scenarios {
+  input = """
+    plant,origin,parent 1,parent 2,generations
+    Elite,pure,,,
+    Donor,Pure,,,
+    F1,cross,Elite,Donor,
+    BC1,cross,F1,Elite,
+    BC3,backcross,F1,Elite,3
+    BC3F4,selfing,BC3,,3
+    F6,selfing,F1,,5
+    Seed stock,selfing,Elite,,100
+    """
+
+  with_tool(() => {
+    expect run_command("inbreeding -", input) == printed(
+      "Elite\t1\nDonor\t1\nF1\t0\nBC1\t1/2\nBC3\t7/8\nBC3F4\t63/64\nF6\t31/32\nSeed stock\t1\n"
+    )
+    expect run_command(
+      "kinship - D B",
+      input: "A,founder\nB,cross,A,?\nC,backcross,B,A,2\nD,doubled,C",
+    ) == printed("5/16\n")
+  })
+}
+
+test "two rows with the same parents and count share none of their generations" with scenarios {
+  selfed = """
+    A,pure
+    B,pure
+    F1,cross,A,B
+    L1,selfing,F1,,4
+    L2,selfing,F1,,4
+    F4,selfing,F1,,3
+    M1,selfing,F4,,1
+    M2,selfing,F4
+    Apart,cross,L1,L2
+    Close,cross,M1,M2
+    """
+
+  backcrossed = """
+    A,founder
+    Once,backcross,A,?
+    Thrice,backcross,A,?,3
+    Again,backcross,A,?,3
+    Both,cross,Thrice,Again
+    Old line,selfing,?,,70
+    """
+
+  with_tool(() => {
+    expect run_command("inbreeding - L1 M1 Apart Close", input: selfed)
+      == printed("L1\t15/16\nM1\t15/16\nApart\t1/2\nClose\t15/16\n")
+    expect run_command("inbreeding -", input: backcrossed) == printed(
+      "A\t0\nOnce\t0\nThrice\t3/8\nAgain\t3/8\nBoth\t1/128\n"
+        + "Old line\t1180591620717411303423/1180591620717411303424\n"
+    )
+  })
+}
+
+test "a count that's misplaced or too large is reported" with scenarios {
+  with_tool(() => {
+    expect run_command("inbreeding -", input: "12,founder\n15,founder\nX,selfing,12,15\n")
+      == refused(
+        1,
+        "standard input:3: a selfing has one parent (a count goes in the fifth cell: NAME,selfing,PARENT,,COUNT)",
+      )
+    expect run_command("inbreeding -", input: "A,pure\nB,selfing,A,,100\nC,backcross,B,A,101\n")
+      == refused(1, `standard input:3: "101" isn't a count: write a whole number from 1 to 100`)
   })
 }
 

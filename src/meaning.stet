@@ -8,13 +8,21 @@ spec fn is_well_formed(cells: [Text]) -> Bool {
   (every cell in cells {
     every c in cell.chars { not c.is_unsafe_to_print() }
   })
-    and (every at, cell in cells { at == 1 or not Name(cell).is_empty() })
+    and (every at, cell in cells {
+      at == 1 or at == 4 or (at == 3 and origin == "selfing") or not Name(cell).is_empty()
+    })
     and match cells.size {
       2 => origin == "founder" or origin == "pure"
       3 => origin == "selfing" or origin == "doubled" or origin == "clone"
       4 => origin == "cross" or origin == "backcross"
+      5 => (origin == "backcross" or (origin == "selfing" and cells[3] == ""))
+        and is_count(cells[4])
       else => false
     }
+}
+
+spec fn is_count(cell: [u8]) -> Bool {
+  (every c in cell { '0' <= c <= '9' }) and 1 <= value_of_digits(cell, 10) <= 100
 }
 
 // The plants are the rows, in order, and the tree has what each row says and nothing else.

@@ -1,5 +1,5 @@
-// Reads a pedigree file, which is CSV with a row for each plant: its name, its origin and its
-// parents. This is the only module that knows plants by name.
+// Reads a pedigree file, which is CSV with a row for each plant: its name, its origin, its
+// parents and perhaps a count of generations. This is the only module that knows plants by name.
 part meaning, row_order
 
 import csv
@@ -8,9 +8,12 @@ import ./name { Name }
 import ./pedigree { Origin, Pedigree, Plant }
 
 const unknown_parent = Name("?")
+const count_column = 4
+const max_count = 100
 
 // `plants` has the listed plants in the file's order, and `spellings` has their names as their rows
-// write them. The tree also has an unnamed founder for each unknown parent.
+// write them. The tree also has unnamed plants: a founder for each unknown parent, and the
+// generations within each count.
 pub type Records {
   pub readonly plants: Map<Name, Plant>,
   pub readonly spellings: List<Text>,
@@ -20,18 +23,21 @@ pub type Records {
 
 pub data Mistake { line: Int, message: Text }
 
-table Kind  | noun: Str         | parent_count: Size | takes: Str {
-  founder   | "founder"         | 0                  | "no parents"
-  pure      | "pure line"       | 0                  | "no parents"
-  cross     | "cross"           | 2                  | "two parents"
-  backcross | "backcross"       | 2                  | "two parents"
-  selfing   | "selfing"         | 1                  | "one parent"
-  doubled   | "doubled haploid" | 1                  | "one parent"
-  clone     | "clone"           | 1                  | "one source"
+table Kind  | noun: Str         | parent_count: Size | takes: Str    | has_count: Bool {
+  founder   | "founder"         | 0                  | "no parents"  | false
+  pure      | "pure line"       | 0                  | "no parents"  | false
+  cross     | "cross"           | 2                  | "two parents" | false
+  backcross | "backcross"       | 2                  | "two parents" | true
+  selfing   | "selfing"         | 1                  | "one parent"  | true
+  doubled   | "doubled haploid" | 1                  | "one parent"  | false
+  clone     | "clone"           | 1                  | "one source"  | false
 }
 
-type Row { line: Int, spelling: Text, name: Name, kind: Kind, parents: List<Name> }
-  where parents.size == kind.parent_count, name != unknown_parent
+// How many generations a row stands for. Only the last of them has the row's name.
+type Count = Int where 1 <= it <= max_count
+
+type Row { line: Int, spelling: Text, name: Name, kind: Kind, parents: List<Name>, count: Count }
+  where parents.size == kind.parent_count, name != unknown_parent, count == 1 or kind.has_count
 
 pub fn parse(text: Str) -> Records {
   claim if read_rows(text) returns rows {
@@ -54,7 +60,7 @@ fn assemble(rows: [Row]) -> Records {
 
   plants = number_plants(rows)
   origins = find_origins(rows, plants)
-  tree = Pedigree(origins) catch found { fail loop_mistake(rows, found.plants) }
+  tree = Pedigree(origins) catch found { fail loop_mistake(rows, listed_only(rows, found.plants)) }
   listed = Records { plants, spellings: rows.map(row => row.spelling), tree }
   prove every steps: List<Plant> { not is_loop_of_rows(rows, steps) } by {
     faithful_has_no_loop(listed, rows, steps)
@@ -94,7 +100,8 @@ fn read_row(line: Int, cells: [Text]) -> Row {
       and result.spelling == cells[0]
       and result.name == Name(cells[0])
       and result.kind.name == cells[1].lower_ascii()
-      and result.parents == cells[2..].map(cell => Name(cell))
+      and result.parents == cells[2..2 + result.kind.parent_count].map(cell => Name(cell))
+      and result.count == if cells.size == 5 { value_of_digits(cells[4], 10) } else { 1 }
   }
 
   if cells.any(cell => cell.chars.any(c => c.is_unsafe_to_print())) {
@@ -113,9 +120,17 @@ fn read_row(line: Int, cells: [Text]) -> Row {
     message: "\"{origin}\" isn't an origin: write founder, pure, cross, backcross, selfing, doubled or clone",
   }
 
-  parents = cells[2..].map(cell => Name(cell))
+  count = read_count(line, kind, cells)
+  parents = parent_cells(cells).map(cell => Name(cell))
   if parents.size > kind.parent_count {
-    fail Mistake { line, message: "a {kind.noun} has {kind.takes}" }
+    // Plants may be named by numbers, so a count is never looked for in a parent's cell.
+    hint = if kind.has_count {
+      " (a count goes in the fifth cell: NAME,selfing,PARENT,,COUNT)"
+    } else {
+      ""
+    }
+
+    fail Mistake { line, message: "a {kind.noun} has {kind.takes}{hint}" }
   }
 
   if parents.size < kind.parent_count or parents.any(parent => parent.is_empty()) {
@@ -125,7 +140,34 @@ fn read_row(line: Int, cells: [Text]) -> Row {
     }
   }
 
-  Row { line, spelling, name, kind, parents }
+  Row { line, spelling, name, kind, parents, count }
+}
+
+fn read_count(line: Int, kind: Kind, cells: [Text]) -> Count {
+  cell = cells.get(count_column) else return 1
+  if not kind.has_count {
+    fail Mistake { line, message: "a {kind.noun} has {kind.takes}, and no count" }
+  }
+
+  if cells.size > count_column + 1 {
+    fail Mistake { line, message: "a {kind.noun} ends with its count, in the fifth cell" }
+  }
+
+  if cell.parse_digits(10) is some(number) and Count.of(number) is some(count) { return count }
+  fail Mistake {
+    line,
+    message: "\"{cell}\" isn't a count: write a whole number from 1 to {max_count}",
+  }
+}
+
+// Leaves out the count, and an empty cell that keeps it in its column.
+fn parent_cells(cells: [Text]) -> [Text] {
+  if cells.size <= count_column { return cells[2..] }
+  if cells[count_column - 1].is_empty() {
+    cells[2..count_column - 1]
+  } else {
+    cells[2..count_column]
+  }
 }
 
 // A plant's number is its row's position.
@@ -151,7 +193,7 @@ fn number_plants(rows: [Row]) -> Map<Name, Plant> {
   plants
 }
 
-// Returns each row's origin, and after those a founder for each unknown parent.
+// Returns each row's origin, and after those the origins of the unnamed plants.
 fn find_origins(rows: [Row], plants: Map<Name, Plant>) -> List<Origin> {
   proved require is_numbering(rows, plants)
   claim if succeeds { are_origins(rows, result) }
@@ -183,17 +225,27 @@ fn find_origins(rows: [Row], plants: Map<Name, Plant>) -> List<Origin> {
       }
     }
 
-    origins[at] = match row.kind {
-      :founder => :founder
-      :pure => :pure
-      :cross | :backcross => :cross(parents[0], parents[1])
-      :selfing => :selfing(parents[0])
-      :doubled => :doubled(parents[0])
-      :clone => :clone(parents[0])
+    // Each generation takes the first parent's place in the next. A recurrent parent stays.
+    for _ in 1..row.count {
+      origins.push(row.kind.origin(parents))
+      parents[0] = origins.size - 1
     }
+
+    origins[at] = row.kind.origin(parents)
   }
 
   origins
+}
+
+fn Kind.origin(self, parents: [Plant]) -> Origin {
+  match self {
+    :founder => :founder
+    :pure => :pure
+    :cross | :backcross => :cross(parents[0], parents[1])
+    :selfing => :selfing(parents[0])
+    :doubled => :doubled(parents[0])
+    :clone => :clone(parents[0])
+  }
 }
 
 fn unlisted(row: Row, name: Name) -> Mistake {
@@ -203,7 +255,11 @@ fn unlisted(row: Row, name: Name) -> Mistake {
   }
 }
 
-// An unnamed founder has no parents, so every plant in a loop has a row.
+// Leaves out the generations within a count, so that each row is one step of the loop.
+fn listed_only(rows: [Row], plants: [Plant]) -> List<Plant> {
+  plants.filter(plant => plant < rows.size)
+}
+
 fn loop_mistake(rows: [Row], plants: [Plant]) -> Mistake {
   proved require is_loop_of_rows(rows, plants)
   claim shows_loop(rows, plants, result)

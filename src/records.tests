@@ -52,7 +52,8 @@ test "a malformed row is reported with its line" {
   expect mistake_in("A,founder\nB,origin")
     == `2: "origin" isn't an origin: write founder, pure, cross, backcross, selfing, doubled or clone`
   expect mistake_in("A,founder,B") == "1: a founder has no parents"
-  expect mistake_in("A,selfing,?,?") == "1: a selfing has one parent"
+  expect mistake_in("A,selfing,?,?")
+    == "1: a selfing has one parent (a count goes in the fifth cell: NAME,selfing,PARENT,,COUNT)"
   expect mistake_in("A,pure,?") == "1: a pure line has no parents"
   expect mistake_in("A,doubled,?,?") == "1: a doubled haploid has one parent"
   expect mistake_in("A,doubled")
@@ -65,6 +66,68 @@ test "a malformed row is reported with its line" {
   expect mistake_in(each("A\tB,founder", "\"A\nB\",founder", "A,clone,\u{1b}[2J"))
     == "1: a cell has a tab, a line break or another control character"
   expect mistake_in("A,founder\n\"B,founder") == "2: a quote isn't closed"
+}
+
+test "a count is written out as unnamed plants, which belong to its row alone" {
+  records = parse("A,founder\nB,selfing,A,,3\nC,selfing,A,,2")
+  expect records.spellings == ["A", "B", "C"]
+  expect records.tree.origins
+    == [:founder, :selfing(4), :selfing(5), :selfing(0), :selfing(3), :selfing(0)]
+}
+
+test "an unknown recurrent parent is one founder for all of its row's crosses" {
+  expect parse("A,backcross,?,?,3").tree.origins
+    == [:cross(4, 2), :founder, :founder, :cross(1, 2), :cross(3, 2)]
+}
+
+test "a count is from 1 to 100, and is 1 if it's empty or left out" {
+  row = each("B,selfing,A,", "B,Backcross,A,A")
+  expect parse("A,pure\n{row}{each("", ",", ", ,,", ",1", ",01")}").tree.origins.size == 2
+  expect parse(
+    "A,pure\n{row},{each("100", " 100 ,", `"100"`, "0".repeat(30) + "100")}"
+  ).tree.origins.size == 101
+}
+
+test "any other count is reported" {
+  count = each(
+    "0",
+    "101",
+    "-1",
+    "+1",
+    "1.0",
+    "1e1",
+    "1_0",
+    "1 0",
+    "0x1",
+    "?",
+    "A",
+    "\u{663}",
+    "\u{ff13}",
+    "3\u{200b}",
+    "\u{200b}",
+    "18446744073709551617",
+  )
+  expect mistake_in("A,pure\n{each("B,selfing,A,", "B,backcross,A,A")},{count}")
+    == "2: \"{count}\" isn't a count: write a whole number from 1 to 100"
+}
+
+test "only a selfing or a backcross has a count" {
+  count = each("1", "2", "x")
+  expect mistake_in("A,founder,,,{count}") == "1: a founder has no parents, and no count"
+  expect mistake_in("A,pure,,,{count}") == "1: a pure line has no parents, and no count"
+  expect mistake_in("A,cross,?,?,{count}") == "1: a cross has two parents, and no count"
+  expect mistake_in("A,doubled,?,,{count}") == "1: a doubled haploid has one parent, and no count"
+  expect mistake_in("A,clone,?,,{count}") == "1: a clone has one source, and no count"
+}
+
+test "a count doesn't hide another mistake in its row" {
+  expect mistake_in(each("A,selfing,?,?,2", "A,selfing,,?,2", "A,selfing,?,\u{200b},2"))
+    == "1: a selfing has one parent (a count goes in the fifth cell: NAME,selfing,PARENT,,COUNT)"
+  expect mistake_in("A,selfing,,,2") == "1: a selfing needs one parent (write ? if one is unknown)"
+  expect mistake_in(each("A,backcross,?,,2", "A,backcross,,?,2", "A,backcross,,,2"))
+    == "1: a backcross needs two parents (write ? if one is unknown)"
+  expect mistake_in(each("A,selfing,?,,2,x", "A,selfing,?,,,2"))
+    == "1: a selfing ends with its count, in the fifth cell"
 }
 
 test "two stray quotes don't make one plant out of two rows" {
@@ -105,16 +168,29 @@ test "a loop is shown a step at a time" {
     """
 }
 
+test "a row with a count is one step of a loop" {
+  expect mistake_in(each("A,selfing,A,,100", "A,backcross,A,?,3", "A,backcross,?,A,3"))
+    == "1: \"A\" is its own ancestor:\n  line 1: \"A\" comes from \"A\""
+  expect mistake_in("A,pure\nB,backcross,A,D,3\nC,selfing,B,,5\nD,doubled,C") == """
+    2: "B" is its own ancestor:
+      line 2: "B" comes from "D"
+      line 4: "D" comes from "C"
+      line 3: "C" comes from "B"
+    """
+}
+
 table Word | text: Str {
   a        | "A"
   b        | "B"
   unknown  | "?"
   blank    | ""
   quote    | "\""
+  number   | "2"
 }
 
-test "any rows are either all read or reported" (rows: List<(Word, Kind, Word, Word)>) {
-  lines = rows.map(row => "{row.0.text},{row.1.name},{row.2.text},{row.3.text}")
+test "any rows are either all read or reported" (rows: List<(Word, Kind, Word, Word, Word?)>) {
+  lines =
+    rows.map(row => "{row.0.text},{row.1.name},{row.2.text},{row.3.text},{row.4?.text else ""}")
   records = parse(lines.join("\n")) catch mistake {
     expect 1 <= mistake.line <= rows.size
     return
