@@ -265,6 +265,62 @@ fn drawn_entries(edit rng: random.Rng) -> List<Entry> {
   sheets.entries_for(edit rng, origins).map(((_, entry)) => entry)
 }
 
+test "drawn files have counts of both kinds, and unknown recurrent parents" {
+  var rng = random.new(1), counted = List<Entry>()
+  for _ in 0..500 {
+    counted.append(drawn_entries(edit rng).filter(entry => entry.count > 2))
+  }
+
+  expect counted.any(entry => entry.origin == "selfing")
+  expect counted.any(entry => entry.origin == "backcross" and entry.parents[1] != "?")
+  expect counted.any(entry => entry.origin == "backcross" and entry.parents[1] == "?")
+}
+
+// Gives each generation within a count a row of its own, and an unknown recurrent parent one too.
+fn written_out(entries: [Entry]) -> List<Entry> {
+  var written = List<Entry>()
+  for entry in entries {
+    var parents = copy entry.parents
+    if entry.origin == "backcross" and parents[1] == "?" {
+      parents[1] = "{entry.name} recurrent"
+      written.push(Entry { name: parents[1], origin: "founder", parents: [] })
+    }
+
+    origin: Text = if entry.origin == "backcross" { "cross" } else { entry.origin }
+    for generation in 1..entry.count {
+      name = "{entry.name} generation {generation}"
+      written.push(Entry { name, origin, parents })
+      parents[0] = name
+    }
+
+    written.push(Entry { name: entry.name, origin, parents })
+  }
+
+  written
+}
+
+test "counts of up to 100 give the numbers that their generations would, written out" (seed: u64)
+    with scenarios {
+  with_tool(() => {
+    var rng = random.new(seed)
+    var entries = drawn_entries(edit rng)
+    for edit entry in entries {
+      if entry.origin is "selfing" | "backcross" and rng.chance(0.3) {
+        entry.count = 1 + rng.below(100)
+      }
+    }
+
+    short = sheets.write(edit rng, entries).text
+    long = sheets.write(edit rng, written_out(entries)).text
+    names = entries.map(entry => "'{entry.name}'")
+    expected = run_command("inbreeding - -- {names.join(" ")}", input: long)
+    expect expected.exit_code == 0 and run_command("inbreeding -", input: short) == expected
+
+    kinship = "kinship - -- {names[rng.below(names.size)]} {names[rng.below(names.size)]}"
+    expect run_command(kinship, input: short) == run_command(kinship, input: long)
+  })
+}
+
 // Both commands have to refuse, whichever plant they're asked about.
 fn expect_mistake(sheet: sheets.Sheet, asked: Str, line: Int, message: Str) {
   expected = refused(1, "standard input:{line}: {message}")

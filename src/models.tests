@@ -15,6 +15,7 @@ pub type Event =
   | self_pollinate(Pick)
   | double(Pick)
   | cut(Pick)
+  | carry_on
 
 // Each plant comes from earlier ones. The model's work grows fourfold with each seedling or
 // doubled haploid, so any after the fifth become clones.
@@ -22,18 +23,27 @@ pub fn grow(events: [Event]) -> List<Origin> {
   var origins: List<Origin> = [:founder], seedlings = 0
   for event in events.first_items(8) {
     n = origins.size
-    if event is :cross(_, _) | :self_pollinate(_) | :double(_) { seedlings += 1 }
+    if event is :cross(_, _) | :self_pollinate(_) | :double(_) | :carry_on { seedlings += 1 }
     origins.push(match event {
       :found => :founder
       :found_pure => :pure
       :cross(a, b) if seedlings <= 5 => :cross(a % n, b % n)
       :self_pollinate(a) if seedlings <= 5 => :selfing(a % n)
       :double(a) if seedlings <= 5 => :doubled(a % n)
+      :carry_on if seedlings <= 5 => next_generation(origins)
+      :carry_on => :clone(n - 1)
       :cut(a) | :cross(a, _) | :self_pollinate(a) | :double(a) => :clone(a % n)
     })
   }
 
   origins
+}
+
+// Backcrosses the newest plant if it's a cross, and otherwise selfs it, as a row with a count
+// would.
+fn next_generation(origins: [Origin]) -> Origin {
+  newest = origins.size - 1
+  if origins[newest] is :cross(_, recurrent) { :cross(newest, recurrent) } else { :selfing(newest) }
 }
 
 // Returns each plant's two gene copies. Each bit of `coins` says which copy one parent passes on.
@@ -79,19 +89,28 @@ pub fn counted_kinship(outcomes: [List<[Int; 2]>], a: Int, b: Int) -> Text {
 pub fn tangled(edit rng: random.Rng, size: Size) -> List<Origin> {
   var origins: List<Origin> = [:founder]
   reach = 1 + rng.below(size)
-  for n in 1..size {
+  while origins.size < size {
+    n = origins.size
     a = n - 1 - rng.below(min(n, reach))
     b = n - 1 - rng.below(min(n, reach))
-    origins.push(match rng.below(10) {
+    origins.push(match rng.below(11) {
       0 => :founder
       1 => :clone(a)
       2 | 3 => :selfing(a)
       4 => :pure
       5 => :doubled(a)
+      6 => :cross(a, n - 1)
       else => :cross(a, b)
     })
+
+    // Some lines are carried on, and some of those are backcrossed to a founder of their own.
+    if rng.chance(0.2) {
+      if origins[n] is :founder { origins.push(:cross(a, n)) }
+      for _ in 0..=rng.below(3) { origins.push(next_generation(origins)) }
+    }
   }
 
+  origins.truncate(size)
   origins
 }
 

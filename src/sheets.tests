@@ -2,7 +2,7 @@
 import random
 import ./pedigree { Origin }
 
-pub data Entry { name: Text, origin: Text, parents: List<Text> }
+pub data Entry { name: Text, origin: Text, parents: List<Text>, count: Int = 1 }
 
 // A file's text, and the line that each of its entries is on.
 pub data Sheet { text: Text, lines: List<Int> }
@@ -61,11 +61,45 @@ fn describe(origin: Origin) -> (Text, List<Int>) {
   }
 }
 
+// A row whose parents are still numbers.
+data Step { word: Text, sources: List<Int>, count: Int = 1 }
+
+// Returns a step for each plant. If a plant's only offspring repeats its selfing or its cross, it
+// may become a generation in that offspring's count, and then it has none.
+fn steps_for(edit rng: random.Rng, origins: [Origin]) -> List<Step?> {
+  uses = origins.flat_map(origin => describe(origin).1)
+  var steps = List<Step?>()
+  for origin in origins {
+    (word, sources) = describe(origin)
+    var step = Step { word, sources }
+    if word == "cross" and rng.chance(0.3) { step.word = "backcross" }
+    if (word == "cross" or word == "selfing")
+        and describe(origins[sources[0]]).0 == word
+        and uses.count(used => used == sources[0]) == 1
+        and steps[sources[0]] is some(earlier)
+        and earlier.sources[1..] == sources[1..]
+        and rng.chance(0.8) {
+      step = Step {
+        word: if word == "cross" { "backcross" } else { word },
+        sources: earlier.sources,
+        count: earlier.count + 1,
+      }
+
+      steps[sources[0]] = none
+    }
+
+    steps.push(step)
+  }
+
+  steps
+}
+
 // Returns each listed plant with its entry, in a random order. A founder that's named just once as
 // a parent may become a `?`. Another may be written as coming from unknown plants, which leaves it
 // unrelated and not inbred only if no two `?` are the same plant.
 pub fn entries_for(edit rng: random.Rng, origins: [Origin]) -> List<(Int, Entry)> {
-  uses = origins.flat_map(origin => describe(origin).1)
+  steps = steps_for(edit rng, origins)
+  uses = steps.filter_map(step => step).flat_map(step => step.sources)
   var is_unknown = List<Bool>()
   for plant, origin in origins {
     is_unknown.push(
@@ -76,17 +110,17 @@ pub fn entries_for(edit rng: random.Rng, origins: [Origin]) -> List<(Int, Entry)
   var listed = List<(Int, Entry)>()
   for plant, origin in origins {
     if is_unknown[plant] { continue }
-    (word, sources) = describe(origin)
+    step = steps[plant] else continue
     name = name_of(plant)
     parents: List<Text> =
-      sources.map(source => if is_unknown[source] { "?" } else { name_of(source) })
+      step.sources.map(source => if is_unknown[source] { "?" } else { name_of(source) })
     listed.push(
       (
         plant,
         match (origin, rng.below(3)) {
           (:founder, 0) => Entry { name, origin: "cross", parents: ["?", "?"] }
           (:founder, 1) => Entry { name, origin: "clone", parents: ["?"] }
-          else => Entry { name, origin: word, parents }
+          else => Entry { name, origin: step.word, parents, count: step.count }
         },
       )
     )
@@ -110,6 +144,11 @@ pub fn write(edit rng: random.Rng, entries: [Entry]) -> Sheet {
     origin = if rng.chance(0.2) { entry.origin.upper_ascii() } else { entry.origin }
     var cells: List<Text> = [cell(edit rng, entry.name), cell(edit rng, origin)]
     for parent in entry.parents { cells.push(cell(edit rng, parent)) }
+    if entry.count > 1 or (entry.origin is "selfing" | "backcross" and rng.chance(0.3)) {
+      cells.grow_to(4, "")
+      cells.push(cell(edit rng, "{entry.count}"))
+    }
+
     rows.push(cells.join(",") + ",".repeat(rng.below(3)))
     lines.push(rows.size)
   }
