@@ -88,6 +88,43 @@ def many_selfed_lines():
     expect_output("selfed lines", run(rows, "inbreeding"), "".join(expected))
 
 
+def deep_counts():
+    n = 1_000
+    rows = ["p0,founder"] + [f"{row},,100" for row in line_of("selfing", n)]
+    expected = f"p{n}\t{1 - Fraction(1, 2 ** (100 * n))}\n"
+    expect_output("selfed by counts", run(rows, "inbreeding", f"p{n}"), expected)
+    rows = ["p0,pure", "elite,pure"] + [f"{row},elite,100" for row in line_of("backcross", n)]
+    expected = f"{Fraction(1, 2 ** (100 * n))}\n"
+    expect_output("backcrossed by counts", run(rows, "kinship", "p0", f"p{n}"), expected)
+
+
+# Each cycle crosses 40 lines from the cycle before, and selfs each cross's lines five generations.
+def breeding_programme():
+    draw = random.Random(1)
+    parents = [f"elite{n}" for n in range(40)]
+    rows = [f"{name},pure" for name in parents]
+    expected = [f"{name}\t1\n" for name in parents]
+    shared = [[Fraction(a == b) for b in parents] for a in parents]
+    for cycle in range(15):
+        lines = []
+        for n in range(6_667):
+            a, b = draw.sample(range(40), 2)
+            name, inbred = f"{cycle}-{n}", 1 - (1 - shared[a][b]) / 32
+            rows += [f"F1 {name},cross,{parents[a]},{parents[b]}", f"{name},selfing,F1 {name},,5"]
+            expected += [f"F1 {name}\t{shared[a][b]}\n", f"{name}\t{inbred}\n"]
+            lines.append((name, a, b, inbred))
+        chosen = draw.sample(lines, 40)
+        parents = [name for name, _, _, _ in chosen]
+        shared = [
+            [
+                (1 + inbred) / 2 if name == other else sum(shared[x][y] for x in (a, b) for y in (c, d)) / 4
+                for other, c, d, _ in chosen
+            ]
+            for name, a, b, inbred in chosen
+        ]
+    expect_output("breeding programme", run(rows, "inbreeding"), "".join(expected))
+
+
 # Returns the rows of a random pedigree, and the kinship of every two plants as a multiple of 1 / one.
 def tangled(draw, size, reach):
     one = 4**size
@@ -141,5 +178,7 @@ full_siblings()
 new_founder_in_each_generation()
 two_lines_that_share_their_founders()
 many_selfed_lines()
+deep_counts()
+breeding_programme()
 drawn_pedigrees()
 long_loop()
