@@ -41,33 +41,70 @@ spec fn is_numbering(rows: [Row], plants: Map<Name, Plant>) -> Bool {
 }
 
 spec fn are_origins(rows: [Row], origins: [Origin]) -> Bool {
-  origins.size == next_unknown(rows, rows.size)
-    and (every at in 0..rows.size { says(rows, at, origins[at]) })
-    and every plant in rows.size..origins.size { origins[plant] is :founder }
+  origins.size == next_unnamed(rows, rows.size)
+    and every at in 0..rows.size { has_row(rows, at, origins) }
 }
 
-// The unnamed founders are numbered after the rows, in the order that their `?` are written. This
-// is the number of the first one from row `at` on.
-spec fn next_unknown(rows: [Row], at: Int) -> Int {
+// Whether each `?` in row `at` is a founder, and each of its generations has the origin that it
+// says.
+spec fn has_row(rows: [Row], at: Int, origins: [Origin]) -> Bool {
+  require 0 <= at < rows.size
+
+  next_unnamed(rows, at + 1) <= origins.size
+    and (every plant in next_unnamed(rows, at)..count_start(rows, at) {
+      origins[plant] is :founder
+    })
+    and every step in 0..rows[at].count {
+      says(rows, at, step, origins[generation(rows, at, step)])
+    }
+}
+
+// The unnamed plants are numbered after the listed ones, a row at a time. This is the number of the
+// first one from row `at` on.
+spec fn next_unnamed(rows: [Row], at: Int) -> Int {
   require 0 <= at <= rows.size
   claim result >= rows.size
 
-  rows.size + rows[..at].sum(row => row.parents.count(name => name == unknown_parent))
+  rows.size + rows[..at].sum(row => unknown_count(row) + row.count - 1)
 }
 
-spec fn says(rows: [Row], at: Int, origin: Origin) -> Bool {
+spec fn unknown_count(row: Row) -> Int { row.parents.count(name => name == unknown_parent) }
+
+// A row's unknown parents come first, and the generations within its count start here.
+spec fn count_start(rows: [Row], at: Int) -> Int {
   require 0 <= at < rows.size
+  claim result + rows[at].count - 1 == next_unnamed(rows, at + 1)
+
+  next_unnamed(rows, at) + unknown_count(rows[at])
+}
+
+// The plant in one of a row's generations, counted from 0. The last is the row's own plant.
+spec fn generation(rows: [Row], at: Int, step: Int) -> Int {
+  require 0 <= at < rows.size, 0 <= step < rows[at].count
+
+  if step == rows[at].count - 1 { at } else { count_start(rows, at) + step }
+}
+
+spec fn says(rows: [Row], at: Int, step: Int, origin: Origin) -> Bool {
+  require 0 <= at < rows.size, 0 <= step < rows[at].count
 
   match origin {
     :founder => rows[at].kind is :founder
     :pure => rows[at].kind is :pure
     :cross(first, second) => rows[at].kind is :cross | :backcross
-      and is_parent(rows, at, 0, first)
+      and precedes(rows, at, step, first)
       and is_parent(rows, at, 1, second)
-    :selfing(parent) => rows[at].kind is :selfing and is_parent(rows, at, 0, parent)
+    :selfing(parent) => rows[at].kind is :selfing and precedes(rows, at, step, parent)
     :doubled(parent) => rows[at].kind is :doubled and is_parent(rows, at, 0, parent)
     :clone(source) => rows[at].kind is :clone and is_parent(rows, at, 0, source)
   }
+}
+
+// A row's first generation comes from its first parent, and each of the others from the one before.
+spec fn precedes(rows: [Row], at: Int, step: Int, plant: Plant) -> Bool {
+  require 0 <= at < rows.size, 0 <= step < rows[at].count, rows[at].parents.size > 0
+
+  if step == 0 { is_parent(rows, at, 0, plant) } else { plant == generation(rows, at, step - 1) }
 }
 
 // Whether `plant` is the one that row `at` means by its parent in `column`.
@@ -76,7 +113,7 @@ spec fn is_parent(rows: [Row], at: Int, column: Int, plant: Plant) -> Bool {
 
   parents = rows[at].parents
   if parents[column] == unknown_parent {
-    plant == next_unknown(rows, at) + parents[..column].count(name => name == unknown_parent)
+    plant == next_unnamed(rows, at) + parents[..column].count(name => name == unknown_parent)
   } else {
     plant < rows.size and rows[plant].name == parents[column]
   }
@@ -179,22 +216,36 @@ pub proof fn unknown_is_its_own_founder(
   claim not is_parent(rows, other.0, other.1, plant)
 }
 
-// A loop among the rows would be one in the tree, which can't have any.
-proof fn faithful_has_no_loop(listed: Records, rows: [Row], steps: [Plant]) {
-  require listed.is_faithful_to(rows), steps.size <= Size.max_items()
-  claim not is_loop_of_rows(rows, steps)
-
-  if is_loop_of_rows(rows, steps) {
-    origins = listed.tree.origins
-    prove every at in 1..steps.size { origins[steps[at - 1]].comes_from(steps[at]) }
-
-    named_parent_is_source(listed, rows, steps[steps.size - 1], steps[0])
-    pedigree.has_no_loop(listed.tree, steps)
+// The generations within a count are unnamed, and belong to their row alone.
+pub proof fn generation_is_its_rows_own(
+  rows: [Row],
+  at: Size,
+  step: Size,
+  other: (Size, Size),
+  plant: Plant,
+) {
+  require at < rows.size, step < rows[at].count - 1, plant == generation(rows, at, step)
+  require other.0 < rows.size
+  claim plant >= rows.size
+  claim if other.1 < rows[other.0].parents.size { not is_parent(rows, other.0, other.1, plant) }
+  claim if other.1 < rows[other.0].count and other != (at, step) {
+    generation(rows, other.0, other.1) != plant
   }
 }
 
-proof fn named_parent_is_source(listed: Records, rows: [Row], child: Plant, parent: Plant) {
-  require listed.is_faithful_to(rows), child < rows.size, parent < rows.size
-  require rows[child].parents.has(rows[parent].name)
-  claim listed.tree.origins[child].comes_from(parent)
+// The row, of the first `count`, that this unnamed plant belongs to.
+spec fn row_of_unnamed(rows: [Row], plant: Int, count: Int) -> Int {
+  require 0 <= count <= rows.size, rows.size <= plant < next_unnamed(rows, count)
+  claim 0 <= result < count and next_unnamed(rows, result) <= plant < next_unnamed(rows, result + 1)
+
+  if plant >= next_unnamed(rows, count - 1) {
+    count - 1
+  } else {
+    row_of_unnamed(rows, plant, count - 1)
+  }
+}
+
+proof fn unnamed_are_in_order(rows: [Row], earlier: Int, later: Int) {
+  require 0 <= earlier <= later <= rows.size
+  claim next_unnamed(rows, earlier) <= next_unnamed(rows, later)
 }

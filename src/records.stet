@@ -1,6 +1,6 @@
 // Reads a pedigree file, which is CSV with a row for each plant: its name, its origin, its
 // parents and perhaps a count of generations. This is the only module that knows plants by name.
-part meaning, row_order
+part meaning, loops, row_order
 
 import csv
 import unicode
@@ -60,7 +60,12 @@ fn assemble(rows: [Row]) -> Records {
 
   plants = number_plants(rows)
   origins = find_origins(rows, plants)
-  tree = Pedigree(origins) catch found { fail loop_mistake(rows, listed_only(rows, found.plants)) }
+  spec given = origins
+  tree = Pedigree(origins) catch found {
+    proof loop_is_in_rows(rows, given, found.plants)
+    fail loop_mistake(rows, listed_only(rows, found.plants))
+  }
+
   listed = Records { plants, spellings: rows.map(row => row.spelling), tree }
   prove every steps: List<Plant> { not is_loop_of_rows(rows, steps) } by {
     faithful_has_no_loop(listed, rows, steps)
@@ -121,7 +126,7 @@ fn read_row(line: Int, cells: [Text]) -> Row {
   }
 
   count = read_count(line, kind, cells)
-  parents = parent_cells(cells).map(cell => Name(cell))
+  parents = parent_cells(kind, cells).map(cell => Name(cell))
   if parents.size > kind.parent_count {
     // Plants may be named by numbers, so a count is never looked for in a parent's cell.
     hint = if kind.has_count {
@@ -160,14 +165,11 @@ fn read_count(line: Int, kind: Kind, cells: [Text]) -> Count {
   }
 }
 
-// Leaves out the count, and an empty cell that keeps it in its column.
-fn parent_cells(cells: [Text]) -> [Text] {
+// Leaves out the count, and the empty cell that keeps a selfing's count in its column.
+fn parent_cells(kind: Kind, cells: [Text]) -> [Text] {
   if cells.size <= count_column { return cells[2..] }
-  if cells[count_column - 1].is_empty() {
-    cells[2..count_column - 1]
-  } else {
-    cells[2..count_column]
-  }
+  has_gap = kind is :selfing and cells[count_column - 1].is_empty()
+  cells[2..if has_gap { count_column - 1 } else { count_column }]
 }
 
 // A plant's number is its row's position.
@@ -202,20 +204,22 @@ fn find_origins(rows: [Row], plants: Map<Name, Plant>) -> List<Origin> {
 
   var origins = List<Origin>.filled(rows.size, :founder)
   for at, row in rows {
-    // The rows above this one have their origins, and each `?` in them has its founder.
-    invariant every done in 0..at { says(rows, done, origins[done]) }
-    invariant origins.size == next_unknown(rows, at)
-    invariant every plant in rows.size..origins.size { origins[plant] is :founder }
+    // The rows above this one have their origins, and so do their unnamed plants.
+    invariant origins.size == next_unnamed(rows, at)
+    invariant every done in 0..at { has_row(rows, done, origins) }
     invariant not any done in rows[..at] {
       any name in done.parents { is_unlisted(rows, name) }
     }
 
+    spec before = origins
     var parents = List<Plant>()
     for column, name in row.parents {
       invariant origins.size
-        == next_unknown(rows, at) + row.parents[..column].count(each => each == unknown_parent)
+        == next_unnamed(rows, at) + row.parents[..column].count(each => each == unknown_parent)
       invariant parents.size == column
       invariant every done in 0..column { is_parent(rows, at, done, parents[done]) }
+      invariant every plant in 0..before.size { origins[plant] == before[plant] }
+      invariant every plant in before.size..origins.size { origins[plant] is :founder }
 
       if name == unknown_parent {
         parents.push(origins.size)
@@ -226,12 +230,26 @@ fn find_origins(rows: [Row], plants: Map<Name, Plant>) -> List<Origin> {
     }
 
     // Each generation takes the first parent's place in the next. A recurrent parent stays.
-    for _ in 1..row.count {
+    for step in 0..row.count - 1 {
+      invariant origins.size == count_start(rows, at) + step
+      invariant parents.size == row.parents.size
+      invariant parents.size < 1 or precedes(rows, at, step, parents[0])
+      invariant parents.size < 2 or is_parent(rows, at, 1, parents[1])
+      invariant every plant in 0..before.size { origins[plant] == before[plant] }
+      invariant every plant in before.size..count_start(rows, at) { origins[plant] is :founder }
+      invariant every done in 0..step {
+        says(rows, at, done, origins[count_start(rows, at) + done])
+      }
+
       origins.push(row.kind.origin(parents))
       parents[0] = origins.size - 1
     }
 
     origins[at] = row.kind.origin(parents)
+    prove has_row(rows, at, origins)
+    prove every done in 0..at { has_row(rows, done, origins) } by {
+      prove has_row(rows, done, before)
+    }
   }
 
   origins

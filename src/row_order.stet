@@ -11,6 +11,7 @@ spec fn are_moved(rows: [Row], moved: [Row], place: [Plant]) -> Bool {
       and moved[place[at]].name == row.name
       and moved[place[at]].kind == row.kind
       and moved[place[at]].parents == row.parents
+      and moved[place[at]].count == row.count
   }
 }
 
@@ -42,8 +43,22 @@ pub proof fn row_order_is_ignored(
   prove every plant in 0..size {
     relisted.tree.origins[number[plant]] == renumbering.renumbered(listed.tree, number, plant)
   } by {
+    at = row_of(rows, plant)
+    prove has_row(rows, at, listed.tree.origins)
+      and has_row(moved, place[at], relisted.tree.origins)
     if plant < rows.size {
-      origin_is_kept(rows, listed, moved, relisted, place, number, plant)
+      origin_is_kept(rows, listed, moved, relisted, place, number, at, rows[at].count - 1)
+    } else if plant >= count_start(rows, at) {
+      origin_is_kept(
+        rows,
+        listed,
+        moved,
+        relisted,
+        place,
+        number,
+        at,
+        plant - count_start(rows, at),
+      )
     }
   }
 
@@ -51,27 +66,15 @@ pub proof fn row_order_is_ignored(
   renumbering.keeps_inbreeding(listed.tree, relisted.tree, number, a)
 }
 
-// The row, of the first `count`, that has the `?` for this unnamed founder.
-spec fn row_of_unknown(rows: [Row], plant: Int, count: Int) -> Int {
-  require 0 <= count <= rows.size, rows.size <= plant < next_unknown(rows, count)
-  claim 0 <= result < count and next_unknown(rows, result) <= plant < next_unknown(rows, result + 1)
-
-  if plant >= next_unknown(rows, count - 1) {
-    count - 1
-  } else {
-    row_of_unknown(rows, plant, count - 1)
-  }
-}
-
-// A plant's number in the second file. An unnamed founder moves with its row.
+// A plant's number in the second file. An unnamed plant moves with its row.
 spec fn new_number(rows: [Row], moved: [Row], place: [Plant], plant: Int) -> Int {
-  require are_moved(rows, moved, place), 0 <= plant < next_unknown(rows, rows.size)
-  claim 0 <= result < next_unknown(moved, moved.size)
+  require are_moved(rows, moved, place), 0 <= plant < next_unnamed(rows, rows.size)
+  claim 0 <= result < next_unnamed(moved, moved.size)
     and (result < moved.size) == (plant < rows.size)
 
   if plant < rows.size { return place[plant] }
-  at = row_of_unknown(rows, plant, rows.size)
-  next_unknown(moved, place[at]) + plant - next_unknown(rows, at)
+  at = row_of_unnamed(rows, plant, rows.size)
+  next_unnamed(moved, place[at]) + plant - next_unnamed(rows, at)
 }
 
 proof fn numbers_differ(
@@ -83,7 +86,7 @@ proof fn numbers_differ(
   b: Int,
 ) {
   require listed.is_faithful_to(rows), are_moved(rows, moved, place)
-  require 0 <= b < a < next_unknown(rows, rows.size)
+  require 0 <= b < a < next_unnamed(rows, rows.size)
   claim new_number(rows, moved, place, a) != new_number(rows, moved, place, b)
 }
 
@@ -92,17 +95,17 @@ proof fn parent_is_kept(
   moved: [Row],
   relisted: Records,
   place: [Plant],
-  at: Plant,
+  at: Int,
   column: Int,
   was: Plant,
   now: Plant,
 ) {
   require relisted.is_faithful_to(moved), are_moved(rows, moved, place)
-  require at < rows.size, 0 <= column < rows[at].parents.size
+  require 0 <= at < rows.size, 0 <= column < rows[at].parents.size
   require is_parent(rows, at, column, was), is_parent(moved, place[at], column, now)
-  claim was < next_unknown(rows, rows.size) and new_number(rows, moved, place, was) == now
+  claim was < next_unnamed(rows, rows.size) and new_number(rows, moved, place, was) == now
 
-  if rows[at].parents[column] == unknown_parent { prove row_of_unknown(rows, was, rows.size) == at }
+  if rows[at].parents[column] == unknown_parent { belongs_to_one_row(rows, at, was) }
 }
 
 proof fn origin_is_kept(
@@ -112,20 +115,45 @@ proof fn origin_is_kept(
   relisted: Records,
   place: [Plant],
   number: [Plant],
-  at: Plant,
+  at: Int,
+  step: Int,
 ) {
   require listed.is_faithful_to(rows), relisted.is_faithful_to(moved), are_moved(rows, moved, place)
-  require at < rows.size, number.size == listed.tree.origins.size
+  require 0 <= at < rows.size, number.size == listed.tree.origins.size
   require every plant in 0..number.size { number[plant] == new_number(rows, moved, place, plant) }
-  claim relisted.tree.origins[place[at]] == renumbering.renumbered(listed.tree, number, at)
+  require 0 <= step < rows[at].count
 
-  match (listed.tree.origins[at], relisted.tree.origins[place[at]]) {
+  spec plant = generation(rows, at, step)
+  claim plant < number.size
+    and relisted.tree.origins[number[plant]] == renumbering.renumbered(listed.tree, number, plant)
+
+  generation_is_kept(rows, moved, place, at, step)
+  if step > 0 { generation_is_kept(rows, moved, place, at, step - 1) }
+  prove has_row(rows, at, listed.tree.origins) and has_row(moved, place[at], relisted.tree.origins)
+  prove says(rows, at, step, listed.tree.origins[plant])
+  prove says(moved, place[at], step, relisted.tree.origins[number[plant]])
+  match (listed.tree.origins[plant], relisted.tree.origins[number[plant]]) {
     (:cross(first, second), :cross(new_first, new_second)) => {
-      parent_is_kept(rows, moved, relisted, place, at, 0, first, new_first)
+      if step == 0 {
+        parent_is_kept(rows, moved, relisted, place, at, 0, first, new_first)
+      }
+
       parent_is_kept(rows, moved, relisted, place, at, 1, second, new_second)
     }
-    (:selfing(was), :selfing(now)) | (:doubled(was), :doubled(now)) | (:clone(was), :clone(now)) =>
-      parent_is_kept(rows, moved, relisted, place, at, 0, was, now)
+    (:selfing(was), :selfing(now))
+      | (:doubled(was), :doubled(now))
+      | (:clone(was), :clone(now)) => if step == 0 {
+        parent_is_kept(rows, moved, relisted, place, at, 0, was, now)
+      }
     else => {}
   }
+}
+
+proof fn generation_is_kept(rows: [Row], moved: [Row], place: [Plant], at: Int, step: Int) {
+  require are_moved(rows, moved, place), 0 <= at < rows.size, 0 <= step < rows[at].count
+  claim generation(rows, at, step) < next_unnamed(rows, rows.size)
+    and new_number(rows, moved, place, generation(rows, at, step))
+      == generation(moved, place[at], step)
+
+  if step < rows[at].count - 1 { belongs_to_one_row(rows, at, generation(rows, at, step)) }
 }
