@@ -108,3 +108,15 @@ pub proof fn crossing_clones_is_selfing(
   // and then so can the second.
   clone_is_its_source(tree, clones.1, source, source)
 }
+
+// Two doubled haploids of one parent aren't clones. They're only as related as two draws from it.
+pub proof fn doubled_haploids_are_separate_draws(
+  tree: Pedigree,
+  parent: Plant,
+  a: Plant,
+  b: Plant,
+) {
+  require a < tree.origins.size, b < tree.origins.size, a != b
+  require tree.origins[a] == :doubled(parent), tree.origins[b] == :doubled(parent)
+  claim kinship(tree, a, b) == kinship(tree, parent, parent)
+}
