@@ -1,6 +1,6 @@
 // Reads a pedigree file, which is CSV with a row for each plant: its name, its origin, its
 // parents and perhaps a count of generations. This is the only module that knows plants by name.
-part meaning, loops, row_order, inbred_lines
+part meaning, loops, row_order, inbred_lines, written_out
 
 import csv
 import unicode
