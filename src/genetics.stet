@@ -81,7 +81,7 @@ pub proof fn clone_is_its_source(tree: Pedigree, cutting: Plant, source: Plant, 
         kinship_is_symmetric(tree, cutting, first)
         kinship_is_symmetric(tree, source, first)
         kinship_is_symmetric(tree, cutting, second)
-        kinship_is_symmetric(tree, source, second)
+        kinship_is_symmetric(tree, source, second)  // Each parent's pairs are turned around.
       }
       :selfing(parent) | :doubled(parent) | :clone(parent) =>
         clone_is_its_source(tree, cutting, source, parent)

@@ -25,8 +25,6 @@ pub proof fn pure_lines_stay_pure(rows: [Row], listed: Records, line: [Plant], a
   claim kinship(listed.tree, line[at], line[at]).equals(whole(1))
 
   plant = line[at]
-  prove has_row(rows, plant, listed.tree.origins)
-  prove says(rows, plant, rows[plant].count - 1, listed.tree.origins[plant])
   if at > 0 {
     pure_lines_stay_pure(rows, listed, line, at - 1)
     generation_stays_pure(rows, listed, line[at - 1], plant, rows[plant].count - 1)

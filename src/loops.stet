@@ -26,7 +26,6 @@ proof fn ranks_fall(listed: Records, rows: [Row], steps: [Plant], at: Int) {
 
   if at > 0 {
     ranks_fall(listed, rows, steps, at - 1)
-    prove step_after(steps, at - 1) == steps[at]
     named_parent_is_earlier(listed, rows, steps[at - 1], rows[steps[at - 1]].count - 1, steps[at])
   }
 }
@@ -70,22 +69,18 @@ proof fn source_is_in_row(rows: [Row], origins: [Origin], plant: Plant, source: 
   }
 
   at = row_of(rows, plant)
-  prove has_row(rows, at, origins)
   step = if plant < rows.size { rows[at].count - 1 } else { plant - count_start(rows, at) }
-  prove 0 <= step < rows[at].count and generation(rows, at, step) == plant
   prove says(rows, at, step, origins[plant])
-  if source >= rows.size {
-    prove next_unnamed(rows, at) <= source < next_unnamed(rows, at + 1)
-    belongs_to_one_row(rows, at, source)
-  }
+  if source >= rows.size { belongs_to_one_row(rows, at, source) }
 }
 
 proof fn belongs_to_one_row(rows: [Row], at: Int, plant: Int) {
   require 0 <= at < rows.size, next_unnamed(rows, at) <= plant < next_unnamed(rows, at + 1)
   claim plant < next_unnamed(rows, rows.size) and row_of(rows, plant) == at
 
-  unnamed_are_in_order(rows, at + 1, rows.size)
   found = row_of(rows, plant)
+
+  // An earlier row's numbers are all lower, and a later row's are all higher.
   if found < at { unnamed_are_in_order(rows, found + 1, at) }
   if found > at { unnamed_are_in_order(rows, at + 1, found) }
 }

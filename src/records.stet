@@ -207,9 +207,6 @@ fn find_origins(rows: [Row], plants: Map<Name, Plant>) -> List<Origin> {
     // The rows above this one have their origins, and so do their unnamed plants.
     invariant origins.size == next_unnamed(rows, at)
     invariant every done in 0..at { has_row(rows, done, origins) }
-    invariant not any done in rows[..at] {
-      any name in done.parents { is_unlisted(rows, name) }
-    }
 
     spec before = origins
     var parents = List<Plant>()
@@ -217,8 +214,6 @@ fn find_origins(rows: [Row], plants: Map<Name, Plant>) -> List<Origin> {
       invariant origins.size
         == next_unnamed(rows, at) + row.parents[..column].count(each => each == unknown_parent)
       invariant parents.size == column
-      invariant every done in 0..column { is_parent(rows, at, done, parents[done]) }
-      invariant every plant in 0..before.size { origins[plant] == before[plant] }
       invariant every plant in before.size..origins.size { origins[plant] is :founder }
 
       if name == unknown_parent {
@@ -232,11 +227,8 @@ fn find_origins(rows: [Row], plants: Map<Name, Plant>) -> List<Origin> {
     // Each generation takes the first parent's place in the next. A recurrent parent stays.
     for step in 0..row.count - 1 {
       invariant origins.size == count_start(rows, at) + step
-      invariant parents.size == row.parents.size
       invariant parents.size < 1 or precedes(rows, at, step, parents[0])
       invariant parents.size < 2 or is_parent(rows, at, 1, parents[1])
-      invariant every plant in 0..before.size { origins[plant] == before[plant] }
-      invariant every plant in before.size..count_start(rows, at) { origins[plant] is :founder }
       invariant every done in 0..step {
         says(rows, at, done, origins[count_start(rows, at) + done])
       }
@@ -246,10 +238,6 @@ fn find_origins(rows: [Row], plants: Map<Name, Plant>) -> List<Origin> {
     }
 
     origins[at] = row.kind.origin(parents)
-    prove has_row(rows, at, origins)
-    prove every done in 0..at { has_row(rows, done, origins) } by {
-      prove has_row(rows, done, before)
-    }
   }
 
   origins

@@ -58,6 +58,8 @@ pub proof fn keeps_kinship(tree: Pedigree, other: Pedigree, number: [Plant], a: 
       }
       :selfing(source) | :doubled(source) | :clone(source) => {
         keeps_kinship(tree, other, number, source, b)
+
+        // In both trees, the plant's kinship is its source's.
         ratio.equals_is_transitive(
           found,
           kinship(other, number[source], number[b]),
@@ -152,7 +154,7 @@ proof fn either_can_be_traced(tree: Pedigree, a: Plant, b: Plant) {
       :selfing(source) | :doubled(source) | :clone(source) => {
         either_can_be_traced(tree, a, source)
         if tree.origins[a] is :selfing(parent) | :doubled(parent) | :clone(parent) {
-          kinship_is_symmetric(tree, parent, source)
+          kinship_is_symmetric(tree, parent, source)  // Both orders meet the same two sources.
         }
       }
     }

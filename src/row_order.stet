@@ -127,9 +127,7 @@ proof fn origin_is_kept(
   claim plant < number.size
     and relisted.tree.origins[number[plant]] == renumbering.renumbered(listed.tree, number, plant)
 
-  generation_is_kept(rows, moved, place, at, step)
   if step > 0 { generation_is_kept(rows, moved, place, at, step - 1) }
-  prove has_row(rows, at, listed.tree.origins) and has_row(moved, place[at], relisted.tree.origins)
   prove says(rows, at, step, listed.tree.origins[plant])
   prove says(moved, place[at], step, relisted.tree.origins[number[plant]])
   match (listed.tree.origins[plant], relisted.tree.origins[number[plant]]) {

@@ -70,7 +70,6 @@ pub proof fn counts_are_their_generations(
     relisted.tree.origins[place[plant]] == renumbering.renumbered(listed.tree, place, plant)
   } by {
     at = row_of(rows, plant)
-    prove has_row(rows, at, listed.tree.origins) and is_row_written_out(rows, written, place, at)
     if plant < rows.size {
       origin_is_written_out(rows, listed, written, relisted, place, at, rows[at].count - 1)
     } else if plant >= count_start(rows, at) {
@@ -84,7 +83,6 @@ pub proof fn counts_are_their_generations(
         plant - count_start(rows, at),
       )
     } else {
-      prove has_row(written, place[plant], relisted.tree.origins)
       prove says(
         written,
         place[plant],
