@@ -42,6 +42,13 @@ It's CSV in UTF-8, as a spreadsheet exports it, with a row for each plant, in an
   printed beside the spelling in its plant's own row.
 - The first row may be a header, which is known by `origin` in its second column.
 
+Three backcrosses to a pure line, and then three generations of selfing:
+
+    $ printf 'Elite,pure\nF1,cross,Elite,?\nBC3,backcross,F1,Elite,3\nBC3F4,selfing,BC3,,3\n' |
+        out/pedigree inbreeding - BC3 BC3F4
+    BC3	7/8
+    BC3F4	63/64
+
 A plant that's its own ancestor is rejected, with the loop:
 
     $ printf 'A,selfing,B\nB,clone,A\n' | out/pedigree inbreeding -
@@ -58,11 +65,14 @@ dropped after their last use. Many pairs with no founder in common are skipped. 
 is the number of plants times the number that are *in use* at once, and a number can grow by a bit
 or two with each generation. A plant is in use from its first offspring to its last, so a pedigree
 with only two plants in each generation is still wide if it comes back to thousands of old ones.
+Each generation within a count costs about as much as a plant with a row of its own.
 
 | Pedigree | Question | Time | Memory |
 |-|-|-|-|
 | 100,000 generations of selfing | the last one's inbreeding | 0.2 s | 40 MB |
 | 40,000 generations of selfing | every inbreeding | 8 s | 220 MB |
+| 100,000 lines, each selfed 5 generations in one row, with 48 parents in each of 15 cycles | every inbreeding | 0.5 s | 180 MB |
+| the same, selfed 100 generations | every inbreeding | 7 s | 2.2 GB |
 | 1,000 generations of 100 random crosses | every inbreeding | 2 s | 370 MB |
 | 30 generations of 1,000 random crosses | every inbreeding | 8 s | 320 MB |
 | 30 generations of 10,000 crosses, among 200 parents each | every inbreeding | 0.6 s | 180 MB |
@@ -82,12 +92,14 @@ The proofs begin once the text has been split into rows of cells, and end at the
 printed. They rely on the claims of Stet's own libraries, and on there being enough memory.
 
 Reading ([src/meaning.stet](src/meaning.stet) says what the rows mean):
-- A row is accepted just if it's one of the kinds above, with a name that's allowed.
+- A row is accepted just if it's one of the kinds above, with a name and any count that are
+  allowed.
 - Each plant has its row's origin and the parents that its row names. Each `?` is a founder of its
-  own.
+  own. A row with a count has that many generations, each from the one before, and those that are
+  unnamed belong to that row alone.
 - Well-formed rows are refused just if a name is listed twice, a parent isn't listed, or a plant is
   its own ancestor. The message is about a mistake that's really there. For a loop, each line has
-  the right names and its row's line number, and each plant does come from the next.
+  the right names and its row's line number, and each plant's row does name the next as a parent.
 
 Answers:
 - Each command prints one answer for each question, about the plants that were named, and nothing
@@ -99,7 +111,12 @@ Answers:
 - The order of the rows doesn't change an answer, and nor does adding rows for other plants, if the
   file is still valid.
 - By the recurrence, kinship is the same in both directions, a clone has its source's kinship with
-  every plant, and a cross of two clones of a plant is as inbred as a selfing of it.
+  every plant, and a cross of two clones of a plant is as inbred as a selfing of it. Two
+  doubled haploids of one parent have just the kinship that the parent has with itself.
+- A file with counts gives the same answers as one in which each of those generations, and each `?`,
+  has a row of its own.
+- A pure line or a doubled haploid has an inbreeding of 1, and a kinship of 1 with itself. So does
+  every plant that comes from it by selfing and cloning alone, with any counts.
 
 Checked on every run, since the proofs above rely on it: that the order found for the plants has
 each after its parents, that the spans used to skip unrelated pairs hold each plant's founders, and
@@ -108,13 +125,13 @@ answer.
 
 Only tested:
 - That those checks always pass, and that reading a file and printing an answer don't panic.
-- That the recurrence gives the chance of shared descent. Small pedigrees are compared with a count
-  over every way that their genes could be inherited.
+- That the recurrence gives the chance of shared descent. Small pedigrees, with every kind of row,
+  are compared with a count over every way that their genes could be inherited.
 - Opening the right file, splitting it into cells, counting its lines, and skipping spaces, blank
   rows and the header. Drawn pedigrees are written as shuffled files, with and without mistakes, and
   run through both commands.
 - Which spellings are the same name. The proofs take that from [src/name.stet](src/name.stet).
 - The command line, which exit code a refusal has, the wording of the other messages, and that a
   message reaches standard error.
-- Speed. [test/large.py](test/large.py) runs pedigrees of up to 100,000 generations under a time
-  limit, and drawn ones of 600 plants. Memory is only measured by hand.
+- Speed. [test/large.py](test/large.py) runs pedigrees of up to 100,000 generations and a programme
+  of 100,000 lines under a time limit, and drawn ones of 600 plants. Memory is only measured by hand.
