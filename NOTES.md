@@ -1,7 +1,8 @@
 # Notes
 
 ## Open questions
-None.
+- In what order should `mates` list candidates that are equally related, and which of them make the
+  top N? The ticket doesn't say, and rule 6 forbids the file's order. For now they go by name.
 
 ## Rules that must always hold
 1. The kinship that I'm given is the chance that a gene copy drawn from each plant descends from the
@@ -20,6 +21,9 @@ None.
    out each of those generations in a row of its own.
 9. A pure line or a doubled haploid has an inbreeding of exactly 1, and so does every plant that
    comes from it by selfing and cloning alone.
+10. Each fraction that `mates` prints is exactly what `kinship` gives for that pair.
+11. No candidate that `mates` leaves out is less related to my plant than one that it lists, however
+    small the difference.
 
 ## Other rules
 - The whole file has to be valid, even the part that a question doesn't touch. Only the first
@@ -38,6 +42,9 @@ None.
 - A row with a count is one step of a loop.
 - Every inbreeding in a programme of 100,000 lines, each selfed five generations in one row, with a
   few dozen parents in each of 15 cycles, takes seconds.
+- Finding a plant's ten best mates in that programme takes seconds too.
+- Mates that tie are ordered by the Unicode code points of their names, so `L10` is before `L2`, and
+  `Z` before `a`. Neither the order that I name them in nor which spelling of a name I use matters.
 - In the file, spaces around a cell, empty cells at the end of a row and blank rows are ignored, and
   an origin may be in either case. There are no comments, and no columns after the count. A line
   break in a cell is refused, even at its edge, unless it's in the header.
