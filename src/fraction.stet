@@ -38,6 +38,37 @@ fn mean_aligned(finer: Fraction, coarser: Fraction) -> Fraction {
   reduced(sum, finer.exponent + 1)
 }
 
+pub fn Fraction.is_zero(self) -> Bool { @numerator.is_zero() }
+
+pub fn Fraction.half(self) -> Fraction { reduced(@numerator, @exponent + 1) }
+
+pub fn Fraction.plus(self, other: Fraction) -> Fraction {
+  exponent = max(@exponent, other.exponent)
+  reduced(@numerator_over(exponent).add(other.numerator_over(exponent)), exponent)
+}
+
+pub fn Fraction.times(self, other: Fraction) -> Fraction {
+  reduced(@numerator.mul(other.numerator), @exponent + other.exponent)
+}
+
+// Returns 1 minus this chance.
+pub fn Fraction.complement(self) -> Fraction {
+  rest = Nat.from_u64(1).shl(@exponent).checked_sub(@numerator) else panic("a chance is at most 1")
+  reduced(rest, @exponent)
+}
+
+pub fn Fraction.is_below(self, other: Fraction) -> Bool {
+  exponent = max(@exponent, other.exponent)
+  @numerator_over(exponent).compare(other.numerator_over(exponent)) < 0
+}
+
+// Returns what the numerator would be if the denominator were 2^exponent.
+fn Fraction.numerator_over(self, exponent: Size) -> Nat {
+  require exponent >= @exponent
+
+  @numerator.shl(exponent - @exponent)
+}
+
 // Returns numerator / 2^exponent, in lowest terms.
 fn reduced(take numerator: Nat, exponent: Size) -> Fraction {
   claim result.value().equals(Ratio { top: (old numerator).value(), bottom: power(2, exponent) })
