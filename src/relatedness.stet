@@ -1,7 +1,9 @@
 // Works out kinship and inbreeding in one pass from ancestors to descendants, with no recursion.
+part with_all
+
 import ./fraction { Fraction, mean }
 import ./genetics
-import ./pedigree { Pedigree, Plant }
+import ./pedigree { Origin, Pedigree, Plant }
 import ./plan { Pair }
 import ./ratio
 

@@ -1,6 +1,5 @@
 import random
 import ./models { Event, certain, chance, every_inheritance, full_table, grow, tangled }
-import ./pedigree { Origin }
 
 fn kinship_text(origins: List<Origin>, a: Plant, b: Plant) -> Text {
   kinship(Pedigree(origins), a, b).text()
@@ -91,8 +90,11 @@ test "every answer matches the model, in whatever order the plants are listed" (
 
   for a, value in inbreeding(tree, number) {
     expect value.text() == models.counted_inbreeding(outcomes, a)
+    with_all = kinship_with_all(tree, number[a])
     for b in 0..origins.size {
-      expect kinship(tree, number[a], number[b]).text() == models.counted_kinship(outcomes, a, b)
+      counted = models.counted_kinship(outcomes, a, b)
+      expect kinship(tree, number[a], number[b]).text() == counted
+      expect with_all[number[b]].text() == counted
     }
   }
 }
@@ -111,4 +113,12 @@ test "a few questions about a larger pedigree match the full table" (seed: u64, 
     expect value.text() == chance(2 * expected[a][a] - certain, certain)
     expect kinship(tree, a, b).text() == chance(expected[a][b], certain)
   }
+}
+
+test "a plant's kinship with all the others is its row of the full table" (seed: u64) {
+  var rng = random.new(seed)
+  origins = tangled(edit rng, 30)
+  plant = rng.below(origins.size)
+  expect kinship_with_all(Pedigree(origins), plant).map(value => value.text())
+    == full_table(origins)[plant].map(shared => chance(shared, certain))
 }
