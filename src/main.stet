@@ -2,6 +2,7 @@ import cli
 import io
 import ./fraction { Fraction }
 import ./genetics
+import ./mates
 import ./name { Name }
 import ./pedigree { Plant }
 import ./records { Records }
@@ -24,8 +25,17 @@ type Command =
   | kinship(file: cli.FileOrDash, plant: Name, other: Name)  // print the kinship of two plants
   // print the inbreeding of these plants, or of all
   | inbreeding(file: cli.FileOrDash, plants: List<Name>)
+  // print the --top N least related of these, or of all
+  | mates(file: cli.FileOrDash, plant: Name, candidates: List<Name>, MatesOptions)
+
+data MatesOptions {
+  top: Top = 10,  // how many to print, lowest kinship first
+}
+
+type Top = Int where 1 <= it <= 1_000_000
 
 Command is cli.Cli
+MatesOptions is cli.Cli { top as "--top N" }
 
 // Each case holds the message for the user.
 type Failure = rejected(Text) | unreadable(Text)
@@ -93,19 +103,31 @@ fn print_inbreeding(listed: Records, names: [Name]) {
   }
 }
 
+fn print_mates(listed: Records, plant: Name, candidates: [Name], top: Top) {
+  _ = find(listed, plant)
+  for name in candidates { _ = find(listed, name) }
+  for mate in mates.least_related(listed, plant, candidates, top) {
+    Console.print("{listed.spellings[listed.plants[mate.name]]}\t{mate.kinship.text()}")
+  }
+}
+
 fn run(command: Command) {
   // A mistake never comes with a number.
   claim if fails { Console.print never called }
 
   // One question is answered, and nothing else is printed.
-  claim never uses Stdout except [print_kinship, print_inbreeding]
-  claim if succeeds { print_kinship returned _ or print_inbreeding returned _ }
-  claim print_kinship.calls.size + print_inbreeding.calls.size <= 1
+  claim never uses Stdout except [print_kinship, print_inbreeding, print_mates]
+  claim if succeeds {
+    print_kinship returned _ or print_inbreeding returned _ or print_mates returned _
+  }
+
+  claim print_kinship.calls.size + print_inbreeding.calls.size + print_mates.calls.size <= 1
 
   // It's the question that was asked, about the file that was named.
   claim before load(file) {
     match command {
-      :kinship(named, _, _) | :inbreeding(named, _) => identical(file, named)
+      :kinship(named, _, _) | :inbreeding(named, _) | :mates(named, _, _, _) =>
+        identical(file, named)
     }
   }
 
@@ -129,6 +151,11 @@ fn run(command: Command) {
     :inbreeding(file, plants) => {
       listed = load(file)
       print_inbreeding(listed, if plants.is_empty() { listed.plants.keys() } else { plants })
+    }
+    :mates(file, plant, candidates, options) => {
+      listed = load(file)
+      names = if candidates.is_empty() { listed.plants.keys() } else { candidates }
+      print_mates(listed, plant, names, options.top)
     }
   }
 }

@@ -206,6 +206,112 @@ test "a count that's misplaced or too large is reported" with scenarios {
   })
 }
 
+// ## Mates
+
+const relatives = """
+  plant,origin,parent 1,parent 2
+  Gala,founder
+  Sport,clone,Gala
+  Seedling,cross,Gala,Wild crab
+  Wild crab,founder
+  Back,cross,Seedling,Gala
+  Open,cross,Seedling,?
+  """
+
+test "mates prints the other plants, least related first" with scenarios {
+  with_tool(() => {
+    scenarios.write_file("p.csv", relatives)
+    all = printed("Wild crab\t0\nOpen\t1/8\nSeedling\t1/4\nBack\t3/8\nSport\t1/2\n")
+    expect run_command("mates p.csv Gala") == all
+    expect run_command("mates p.csv Gala --top 1000000") == all
+    expect run_command("mates - Gala --top 2", input: relatives)
+      == printed("Wild crab\t0\nOpen\t1/8\n")
+    expect run_command("mates - Only", input: "Only,selfing,?,,5\n") == printed("")
+  })
+}
+
+test "a candidate counts once, and the plant itself never does" with scenarios {
+  with_tool(() => {
+    expect run_command("mates - Gala Sport Gala Seedling Back Seedling", input: relatives)
+      == printed("Seedling\t1/4\nBack\t3/8\nSport\t1/2\n")
+    expect run_command("mates - Gala Gala", input: relatives) == printed("")
+    expect run_command("mates - Gala 'Wild  crab' 'Wild crab' ' Gala'", input: relatives)
+      == printed("Wild crab\t0\n")
+    expect run_command("mates - A 'B 1'", input: "A,pure\nB  1,clone,A") == printed("B  1\t1\n")
+  })
+}
+
+test "ten mates are printed if no number is given" with scenarios {
+  rows = List.filled_by(12, n => "G{n + 1},cross,G{n},?\n")
+  with_tool(() => {
+    expect run_command("mates - G0", input: "G0,founder\n" + rows.join("")) == printed(
+      "G12\t1/8192\nG11\t1/4096\nG10\t1/2048\nG9\t1/1024\nG8\t1/512\nG7\t1/256\nG6\t1/128\n"
+        + "G5\t1/64\nG4\t1/32\nG3\t1/16\n"
+    )
+  })
+}
+
+test "mates are ranked by differences that a float would lose" with scenarios {
+  input = """
+    Elite,pure
+    Donor,pure
+    F1,cross,Elite,Donor
+    A,backcross,F1,Elite,66
+    B,backcross,F1,Elite,70
+    C,backcross,F1,Elite,64
+    D,backcross,F1,Elite,68
+    """
+
+  with_tool(() => {
+    expect run_command("mates - Elite --top 4", input) == printed(
+      "Donor\t0\nF1\t1/2\nC\t36893488147419103231/36893488147419103232\n"
+        + "A\t147573952589676412927/147573952589676412928\n"
+    )
+  })
+}
+
+test "mates that tie go by name, whatever order they're listed or named in" with scenarios {
+  rows: List<Text> = ["a,pure", "L2,pure", "Mine,pure", "\u{200b}L10,pure", "Z,pure"]
+  expected = printed("\u{200b}L10\t0\nL2\t0\nZ\t0\n")
+  with_tool(() => {
+    for input in [rows.join("\n"), rows.reversed().join("\n")] {
+      expect run_command("mates - Mine --top 3", input) == expected
+      expect run_command("mates - Mine Z a L2 L10 --top 3", input) == expected
+    }
+  })
+}
+
+test "a plant or a candidate that isn't listed is reported, even past the top" with scenarios {
+  with_tool(() => {
+    for names in ["Gala Open Fuji --top 1", "Fuji", "Fuji Fuji", "Fuji Gala"] {
+      expect run_command("mates - {names}", input: relatives)
+        == refused(1, `no plant is named "Fuji"`)
+    }
+
+    expect run_command("mates - Gala '?'", input: relatives) == refused(1, `no plant is named "?"`)
+    expect run_command("mates lost.csv Gala") == refused(2, "lost.csv: no such file or folder")
+  })
+}
+
+test "--top takes a whole number from 1 to a million" with scenarios {
+  with_tool(() => {
+    for top in [
+      "0", "-1", "1000001", "99999999999999999999", "1.5", "1e3", "0x10", "ten", "''", "",
+    ] {
+      result = run_command("mates - Gala --top {top}", input: relatives)
+      expect result.exit_code == 2 and result.stdout == "" and result.stderr.contains("--top")
+    }
+  })
+}
+
+test "the help tells of mates" with scenarios {
+  with_tool(() => {
+    help = run_command("--help").stdout
+    expect help.contains("mates FILE PLANT [CANDIDATES...]") and help.contains("--top N")
+    expect run_command("mates --help").stdout.contains("--top N")
+  })
+}
+
 // ## Drawn pedigrees, written as files
 
 // Checks every plant's inbreeding and a few kinships, for the pedigree in a shuffled file.

@@ -13,7 +13,7 @@ pub fn Name.new(spelling: Str) -> Name {
 
 pub fn Name.is_empty(self) -> Bool { @standard.is_empty() }
 
-Name is Equal
+Name is Ordered
 
 pub Name is Shown {
   fn text(self) -> Text { @standard }
