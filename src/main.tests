@@ -365,6 +365,31 @@ test "a larger file's answers match the full table" (seed: u64) with scenarios {
   })
 }
 
+test "a file's mates are the lowest in the plant's row of the full table" (seed: u64)
+    with scenarios {
+  with_tool(() => {
+    var rng = random.new(seed)
+    origins = models.tangled(edit rng, 30)
+    listed = sheets.entries_for(edit rng, origins)
+    input = sheets.write(edit rng, listed.map(((_, entry)) => entry)).text
+    (plant, own) = listed[rng.below(listed.size)]
+    shared = models.full_table(origins)[plant]
+    ranked = listed.map(((other, entry)) => (shared[other], entry.name)).sorted()
+
+    // These may repeat, in another spelling, and may have the plant itself.
+    drawn = List.filled_by(1 + rng.below(12), _ => listed[rng.below(listed.size)].1.name)
+    for named in [drawn, []] {
+      top = 1 + rng.below(listed.size)
+      lines = ranked
+        .filter(((_, name)) => name != own.name and (named.is_empty() or named.has(name)))
+        .map(((kinship, name)) => "{name}\t{chance(kinship, certain)}\n")
+      asked = named.map(name => "'{sheets.lookalike(edit rng, name)}'").join(" ")
+      expect run_command("mates - --top {top} -- '{own.name}' {asked}", input)
+        == printed(lines.first_items(top).join(""))
+    }
+  })
+}
+
 fn drawn_entries(edit rng: random.Rng) -> List<Entry> {
   size = Size(1 + rng.below(20))
   origins = models.tangled(edit rng, size)
@@ -424,14 +449,19 @@ test "counts of up to 100 give the numbers that their generations would, written
 
     kinship = "kinship - -- {names[rng.below(names.size)]} {names[rng.below(names.size)]}"
     expect run_command(kinship, input: short) == run_command(kinship, input: long)
+
+    ranking = "mates - -- {names[rng.below(names.size)]}"
+    expect run_command(ranking, input: short)
+      == run_command("{ranking} {names.join(" ")}", input: long)
   })
 }
 
-// Both commands have to refuse, whichever plant they're asked about.
+// Each command has to refuse, whichever plant it's asked about.
 fn expect_mistake(sheet: sheets.Sheet, asked: Str, line: Int, message: Str) {
   expected = refused(1, "standard input:{line}: {message}")
   expect run_command("inbreeding -", input: sheet.text) == expected
   expect run_command("kinship - -- '{asked}' '{asked}'", input: sheet.text) == expected
+  expect run_command("mates - -- '{asked}'", input: sheet.text) == expected
 }
 
 test "a plant that's listed twice is reported, wherever its rows are" (seed: u64) with scenarios {
@@ -550,6 +580,7 @@ test "a file with swapped parents is rejected just if it has a loop, and that lo
     if has_loop(entries) {
       expect_real_loop(entries, sheet, result)
       expect run_command("kinship - -- '{names[0]}' '{names[0]}'", input: sheet.text) == result
+      expect run_command("mates - -- '{names[0]}'", input: sheet.text) == result
     } else {
       expect result.exit_code == 0 and result.stdout.lines().size == entries.size
     }
