@@ -23,6 +23,12 @@ def expect_output(name, result, expected):
     assert result.stdout == expected, f"{name}: wrong answer: {result.stdout[:200]}"
 
 
+# `kinships` has each candidate's kinship by its name.
+def least_related(kinships, top=10):
+    ranked = sorted((kinship, name) for name, kinship in kinships.items())
+    return "".join(f"{name}\t{kinship}\n" for kinship, name in ranked[:top])
+
+
 def line_of(origin, size):
     return [f"p{n},{origin},p{n - 1}" for n in range(1, size + 1)]
 
@@ -34,6 +40,8 @@ def selfing():
     expect_output("selfing", run(rows, "inbreeding", f"p{n}"), expected)
     expect_output("selfing, listed backward", run(rows[::-1], "inbreeding", f"p{n}"), expected)
     expect_output("selfing, end to end", run(rows, "kinship", "p0", f"p{n}"), "1/2\n")
+    expected = "".join(f"p{i}\t{1 - Fraction(1, 2 ** (i + 1))}\n" for i in range(10))
+    expect_output("selfing, the last one's mates", run(rows, "mates", f"p{n}"), expected)
 
 
 def clones():
@@ -62,6 +70,8 @@ def new_founder_in_each_generation():
     expected = "".join(f"{row.split(',')[0]}\t0\n" for row in rows)
     expect_output("new founders", run(rows, "inbreeding"), expected)
     expect_output("new founders", run(rows, "kinship", "p0", f"p{n}"), f"1/{2 ** (n + 1)}\n")
+    expected = least_related({name: Fraction(1, 2 ** (n + 1)) for name in ("p0", "f1")})
+    expect_output("new founders, mates", run(rows, "mates", f"p{n}", "--top", "2"), expected)
 
 
 # Both lines use every founder, so no founder can come late in the order.
@@ -98,6 +108,23 @@ def deep_counts():
     expect_output("backcrossed by counts", run(rows, "kinship", "p0", f"p{n}"), expected)
 
 
+# Ranks every plant for the last line. `shared` is the kinship of the parents of `lines`, so those
+# lines have known answers. The ten best are compared with what `kinship` says.
+def last_cycle_mates(rows, lines, shared):
+    plant, a, b, _ = lines[-1]
+    ranking = run(rows, "mates", plant, "--top", "1000000")
+    kinships = {name: Fraction(kinship) for name, kinship in (line.split("\t") for line in ranking.stdout.splitlines())}
+    assert kinships.keys() == {row.split(",")[0] for row in rows} - {plant}, "programme: not every plant is a mate"
+    for name, c, d, _ in lines[:-1]:
+        kinships[name] = kinships[f"F1 {name}"] = sum(shared[x][y] for x in (a, b) for y in (c, d)) / 4
+    expect_output("programme, every mate", ranking, least_related(kinships, len(kinships)))
+
+    best = run(rows, "mates", plant)
+    expect_output("programme, ten mates", best, least_related(kinships))
+    for name, kinship in (line.split("\t") for line in best.stdout.splitlines()):
+        expect_output(f"programme, mate {name}", run(rows, "kinship", plant, name), f"{kinship}\n")
+
+
 # Each cycle crosses 40 lines from the cycle before, and selfs each cross's lines five generations.
 def breeding_programme():
     draw = random.Random(1)
@@ -113,6 +140,8 @@ def breeding_programme():
             rows += [f"F1 {name},cross,{parents[a]},{parents[b]}", f"{name},selfing,F1 {name},,5"]
             expected += [f"F1 {name}\t{shared[a][b]}\n", f"{name}\t{inbred}\n"]
             lines.append((name, a, b, inbred))
+        if cycle == 14:
+            last_cycle_mates(rows, lines, shared)
         chosen = draw.sample(lines, 40)
         parents = [name for name, _, _, _ in chosen]
         shared = [
@@ -161,6 +190,8 @@ def drawn_pedigrees():
             expect_output(name, run(rows, "inbreeding", f"p{a}", f"p{b}"), lines[a] + lines[b])
             expected = f"{Fraction(table[a][b], one)}\n"
             expect_output(name, run(rows, "kinship", f"p{a}", f"p{b}"), expected)
+            kinships = {f"p{n}": Fraction(table[a][n], one) for n in range(size) if n != a}
+            expect_output(name, run(rows, "mates", f"p{a}", "--top", str(b + 1)), least_related(kinships, b + 1))
 
 
 def long_loop():
