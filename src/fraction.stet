@@ -38,26 +38,46 @@ fn mean_aligned(finer: Fraction, coarser: Fraction) -> Fraction {
   reduced(sum, finer.exponent + 1)
 }
 
-pub fn Fraction.is_zero(self) -> Bool { @numerator.is_zero() }
+pub fn Fraction.is_zero(self) -> Bool {
+  claim result == (@value().top == 0)
 
-pub fn Fraction.half(self) -> Fraction { reduced(@numerator, @exponent + 1) }
+  @numerator.is_zero()
+}
+
+pub fn Fraction.half(self) -> Fraction {
+  claim result.value().equals(@value().half()) and result.exponent <= @exponent + 1
+
+  reduced(@numerator, @exponent + 1)
+}
 
 pub fn Fraction.plus(self, other: Fraction) -> Fraction {
+  claim result.value().equals(@value().plus(other.value()))
+  claim result.exponent <= max(@exponent, other.exponent)
+
   exponent = max(@exponent, other.exponent)
   reduced(@numerator_over(exponent).add(other.numerator_over(exponent)), exponent)
 }
 
 pub fn Fraction.times(self, other: Fraction) -> Fraction {
+  claim result.value().equals(@value().times(other.value()))
+  claim result.exponent <= @exponent + other.exponent
+
+  proof big.exponents_add(2, @exponent, other.exponent)
   reduced(@numerator.mul(other.numerator), @exponent + other.exponent)
 }
 
 // Returns 1 minus this chance.
 pub fn Fraction.complement(self) -> Fraction {
+  proved require @value().is_chance()
+  claim result.value().equals(@value().complement()) and result.exponent <= @exponent
+
   rest = Nat.from_u64(1).shl(@exponent).checked_sub(@numerator) else panic("a chance is at most 1")
   reduced(rest, @exponent)
 }
 
 pub fn Fraction.is_below(self, other: Fraction) -> Bool {
+  claim result == @value().is_below(other.value())
+
   exponent = max(@exponent, other.exponent)
   @numerator_over(exponent).compare(other.numerator_over(exponent)) < 0
 }
@@ -65,7 +85,9 @@ pub fn Fraction.is_below(self, other: Fraction) -> Bool {
 // Returns what the numerator would be if the denominator were 2^exponent.
 fn Fraction.numerator_over(self, exponent: Size) -> Nat {
   require exponent >= @exponent
+  claim Ratio { top: result.value(), bottom: power(2, exponent) }.equals(@value())
 
+  proof big.exponents_add(2, exponent - @exponent, @exponent)
   @numerator.shl(exponent - @exponent)
 }
 

@@ -42,6 +42,42 @@ pub proof fn kinship_is_symmetric(tree: Pedigree, a: Plant, b: Plant) {
   claim kinship(tree, a, b) == kinship(tree, b, a)
 }
 
+// What the recurrence would give if it traced `a` back, whatever the ranks.
+pub spec fn traced(tree: Pedigree, a: Plant, b: Plant) -> Ratio {
+  require a < tree.origins.size, b < tree.origins.size
+  claim result.is_chance()
+
+  match tree.origins[a] {
+    :founder | :pure => whole(0)
+    :cross(first, second) => mean(kinship(tree, first, b), kinship(tree, second, b))
+    :selfing(source) | :doubled(source) | :clone(source) => kinship(tree, source, b)
+  }
+}
+
+pub proof fn traced_through_cross(tree: Pedigree, a: Plant, b: Plant, first: Plant, second: Plant) {
+  require a < tree.origins.size, b < tree.origins.size, tree.rank[a] < tree.rank[b]
+  require tree.origins[b] == :cross(first, second)
+  claim mean(traced(tree, a, first), traced(tree, a, second)).equals(traced(tree, a, b))
+
+  match tree.origins[a] {
+    :founder | :pure => {}
+    :cross(mother, father) => {
+      kinship_is_symmetric(tree, mother, first)
+      kinship_is_symmetric(tree, mother, second)
+      kinship_is_symmetric(tree, father, first)
+      kinship_is_symmetric(tree, father, second)
+      ratio.means_commute(
+        kinship(tree, mother, first),
+        kinship(tree, father, first),
+        kinship(tree, mother, second),
+        kinship(tree, father, second),
+      )
+      prove mean(traced(tree, a, first), traced(tree, a, second)) == traced(tree, a, b)
+    }
+    :selfing(_) | :doubled(_) | :clone(_) => {}
+  }
+}
+
 // Plants whose spans don't overlap have no kinship.
 pub proof fn apart_means_unrelated(tree: Pedigree, a: Plant, b: Plant) {
   decreases (tree.rank[a] + tree.rank[b], if tree.rank[a] < tree.rank[b] { 1 } else { 0 })

@@ -1,6 +1,7 @@
 // Works out kinship and inbreeding in one pass from ancestors to descendants, with no recursion.
 part with_all
 
+import ./colleau
 import ./fraction { Fraction, mean }
 import ./genetics
 import ./pedigree { Origin, Pedigree, Plant }

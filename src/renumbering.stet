@@ -1,8 +1,8 @@
 // The recurrence in genetics.stet traces back whichever plant has the later rank, and ranks depend
 // on the order of the file's rows. This proves that the answers don't. None of this is built.
-import ./genetics { inbreeding, kinship, kinship_is_symmetric }
+import ./genetics { inbreeding, kinship, kinship_is_symmetric, traced, traced_through_cross }
 import ./pedigree { Origin, Pedigree, Plant }
-import ./ratio { Ratio, mean, whole }
+import ./ratio
 
 // Whether each `plant` of `tree` is also in `other`, as `number[plant]`, with the same origin. The
 // two may have any ranks, and `other` may have more plants.
@@ -118,18 +118,6 @@ proof fn later_is_no_ancestor(
   }
 }
 
-// What the recurrence would give if it traced `a` back, whatever the ranks.
-spec fn traced(tree: Pedigree, a: Plant, b: Plant) -> Ratio {
-  require a < tree.origins.size, b < tree.origins.size
-  claim result.is_chance()
-
-  match tree.origins[a] {
-    :founder | :pure => whole(0)
-    :cross(first, second) => mean(kinship(tree, first, b), kinship(tree, second, b))
-    :selfing(source) | :doubled(source) | :clone(source) => kinship(tree, source, b)
-  }
-}
-
 // Tracing back `a` and then `b` meets the same pairs of parents as tracing `b` and then `a`.
 proof fn either_can_be_traced(tree: Pedigree, a: Plant, b: Plant) {
   decreases tree.rank[b]
@@ -158,29 +146,5 @@ proof fn either_can_be_traced(tree: Pedigree, a: Plant, b: Plant) {
         }
       }
     }
-  }
-}
-
-proof fn traced_through_cross(tree: Pedigree, a: Plant, b: Plant, first: Plant, second: Plant) {
-  require a < tree.origins.size, b < tree.origins.size, tree.rank[a] < tree.rank[b]
-  require tree.origins[b] == :cross(first, second)
-  claim mean(traced(tree, a, first), traced(tree, a, second)).equals(traced(tree, a, b))
-
-  match tree.origins[a] {
-    :founder | :pure => {}
-    :cross(mother, father) => {
-      kinship_is_symmetric(tree, mother, first)
-      kinship_is_symmetric(tree, mother, second)
-      kinship_is_symmetric(tree, father, first)
-      kinship_is_symmetric(tree, father, second)
-      ratio.means_commute(
-        kinship(tree, mother, first),
-        kinship(tree, father, first),
-        kinship(tree, mother, second),
-        kinship(tree, father, second),
-      )
-      prove mean(traced(tree, a, first), traced(tree, a, second)) == traced(tree, a, b)
-    }
-    :selfing(_) | :doubled(_) | :clone(_) => {}
   }
 }

@@ -3,37 +3,129 @@
 //
 // Any other plant's kinship with ours is the mean of its parents' kinship with ours. An ancestor
 // has more, since our plant's genes may have come through it. The extra is its share of our plant's
-// genes, times the variance of the draws that made it.
+// genes, times the variance of the draws that made it. colleau.stet has the proof.
 part of relatedness
 
 // Returns `plant`'s kinship with each plant in the tree, by that plant's number.
 pub fn kinship_with_all(tree: Pedigree, plant: Plant) -> List<Fraction> {
   require plant < tree.origins.size
+  claim result.size == tree.origins.size
+  claim every other, value in result { value.value().equals(genetics.kinship(tree, plant, other)) }
+  claim never panics except ["deep recursion"]  // Nat.mul recurses on the halves of long numbers.
+  claim terminates
 
-  var kinships = extras(tree, plant)
-  for other in tree.order {
-    kinships[other] = kinships[other].plus(parents_mean(tree.origins[other], kinships))
+  var values = extras(tree, plant)
+  for place, next in tree.order {
+    invariant values.size == tree.origins.size
+    invariant every value in values { value.exponent <= 3 * values.size + 3 + place }
+    invariant every other, value in values {
+      value.value().equals(
+        if tree.rank[other] < place {
+          genetics.kinship(tree, other, plant)
+        } else {
+          colleau.extra(tree, plant, other)
+        }
+      )
+    }
+
+    inherited = parents_mean(tree, plant, next, values)
+    value = inherited.plus(values[next])
+    proof colleau.adds_up_to_kinship(
+      tree,
+      plant,
+      next,
+      value.value(),
+      inherited.value(),
+      values[next].value(),
+    )
+    values[next] = value
   }
 
-  kinships
+  prove every other in 0..values.size {
+    genetics.kinship(tree, plant, other) == genetics.kinship(tree, other, plant)
+  } by {
+    genetics.kinship_is_symmetric(tree, plant, other)
+  }
+
+  values
 }
 
-fn parents_mean(origin: Origin, values: [Fraction]) -> Fraction {
-  match origin {
+// Returns the mean of the kinships that the parents of `child` have with `plant`.
+fn parents_mean(tree: Pedigree, plant: Plant, child: Plant, kinships: [Fraction]) -> Fraction {
+  proved require plant < kinships.size, child < kinships.size, kinships.size == tree.origins.size
+  proved require every other, value in kinships {
+    tree.rank[other] >= tree.rank[child]
+      or value.value().equals(genetics.kinship(tree, other, plant))
+  }
+
+  proved require every value in kinships { value.exponent <= 4 * kinships.size + 3 }
+
+  claim result.value().equals(genetics.traced(tree, child, plant))
+  claim any value in kinships { result.exponent <= value.exponent + 1 }
+
+  match tree.origins[child] {
     :founder | :pure => Fraction.whole(0)
-    :cross(first, second) => mean(values[first], values[second])
-    :selfing(source) | :doubled(source) | :clone(source) => values[source]
+    :cross(first, second) => {
+      value = mean(kinships[first], kinships[second])
+      proof ratio.mean_of_equals(
+        value.value(),
+        kinships[first].value(),
+        kinships[second].value(),
+        genetics.kinship(tree, first, plant),
+        genetics.kinship(tree, second, plant),
+      )
+      value
+    }
+    :selfing(source) | :doubled(source) | :clone(source) => kinships[source]
   }
 }
 
 // Returns how much more kinship with `plant` each plant has than its parents' mean.
 fn extras(tree: Pedigree, plant: Plant) -> List<Fraction> {
+  require plant < tree.origins.size
+  claim result.size == tree.origins.size
+  claim every other, value in result {
+    value.value().equals(colleau.extra(tree, plant, other))
+      and value.exponent <= 3 * result.size + 3
+  }
+
   var values = shares(tree, plant)
-  ancestors = tree.order.filter(other => not values[other].is_zero())
-  parents = ancestors.flat_map(ancestor => tree.origins[ancestor].sources())
-  known = Table.filled(tree, parents.map(parent => Pair.of(tree, parent, parent)))
-  for ancestor in ancestors {
-    values[ancestor] = values[ancestor].times(known.variance(tree, ancestor))
+  spec given = values
+  var wanted = List<Pair>()
+  for other, share in values {
+    invariant every pair in wanted { pair.is_in(tree) }
+    invariant every done in 0..other {
+      values[done].is_zero() or every parent in tree.origins[done].sources() {
+        wanted.has(Pair.of(tree, parent, parent))
+      }
+    }
+
+    if share.is_zero() { continue }
+    wanted.append(tree.origins[other].sources()
+      .map(parent => Pair { later: parent, earlier: parent }))
+  }
+
+  known = Table.filled(tree, wanted)
+  for next in 0..values.size {
+    invariant values.size == given.size
+    invariant every other in next..values.size { identical(values[other], given[other]) }
+    invariant every other in 0..next {
+      values[other].value().equals(colleau.extra(tree, plant, other))
+        and values[other].exponent <= 3 * values.size + 3
+    }
+
+    if values[next].is_zero() { continue }
+    variance = known.variance(tree, next)
+    prove values[next].exponent <= values.size
+    value = values[next].times(variance)
+    proof ratio.times_of_equals(
+      value.value(),
+      values[next].value(),
+      variance.value(),
+      colleau.share_from(tree, 0, plant, next),
+      colleau.variance(tree, next),
+    )
+    values[next] = value
   }
 
   values
@@ -41,32 +133,118 @@ fn extras(tree: Pedigree, plant: Plant) -> List<Fraction> {
 
 // Returns, for each plant, the chance that a gene copy drawn from `plant` came by way of it.
 fn shares(tree: Pedigree, plant: Plant) -> List<Fraction> {
+  require plant < tree.origins.size
+  claim are_shares(tree, 0, plant, result)
+
   var values = List.filled(tree.origins.size, Fraction.whole(0))
   values[plant] = Fraction.whole(1)
-  for child in reverse tree.order {
-    if values[child].is_zero() { continue }
-    match tree.origins[child] {
-      :founder | :pure => {}
-      :cross(first, second) => {
-        half = values[child].half()
-        values[first] = values[first].plus(half)
-        values[second] = values[second].plus(half)
-      }
-      :selfing(source) | :doubled(source) | :clone(source) =>
-        values[source] = values[source].plus(values[child])
+  for place, child in reverse tree.order {
+    invariant are_shares(tree, place, plant, values)
+
+    spec before = values
+    hand_on(tree, child, edit values)
+    prove every other in 0..values.size {
+      values[other].value().equals(colleau.share_from(tree, place, plant, other))
+    } by {
+      colleau.adds_up_to_share(
+        tree,
+        child,
+        plant,
+        other,
+        values[other].value(),
+        before[other].value(),
+        before[child].value(),
+      )
     }
   }
 
   values
 }
 
+// The limit on the exponent shows that it can't overflow.
+spec fn are_shares(tree: Pedigree, place: Int, plant: Plant, values: [Fraction]) -> Bool {
+  require plant < tree.origins.size
+
+  values.size == tree.origins.size and every other, value in values {
+    value.value().equals(colleau.share_from(tree, place, plant, other))
+      and value.exponent <= values.size - place
+  }
+}
+
+// Divides the share of `child` among its parents, and adds it to theirs.
+fn hand_on(tree: Pedigree, child: Plant, edit values: List<Fraction>) {
+  proved require child < values.size, values.size == tree.origins.size
+  proved require values[child].exponent <= values.size
+  claim values.size == old values.size
+  claim every other, was in old values {
+    values[other].value().equals(
+      was.value().plus((old values)[child].value().times(colleau.portion(tree, child, other)))
+    )
+  }
+
+  claim every other, was in old values {
+    values[other].exponent <= max(was.exponent, (old values)[child].exponent + 1)
+  }
+
+  if values[child].is_zero() { return }
+  match tree.origins[child] {
+    :founder | :pure => {}
+    :cross(first, second) if first != second => {
+      half = values[child].half()
+      spec was = values
+      values[first] = values[first].plus(half)
+      values[second] = values[second].plus(half)
+      prove every other in 0..values.size {
+        values[other].value().equals(
+          was[other].value().plus(was[child].value().times(colleau.portion(tree, child, other)))
+        )
+      } by {
+        handed = was[child].value().times(colleau.portion(tree, child, other))
+        if other == first or other == second {
+          prove handed == was[child].value().half()
+          ratio.plus_of_equals(
+            values[other].value(),
+            was[other].value(),
+            half.value(),
+            was[other].value(),
+            handed,
+          )
+        } else {
+          ratio.plus_nothing(was[other].value(), handed)
+        }
+      }
+    }
+    :cross(source, _) | :selfing(source) | :doubled(source) | :clone(source) =>
+      values[source] = values[source].plus(values[child])
+  }
+}
+
 // The Mendelian sampling variance: how much more kinship a plant has with itself than it has, on
 // average, with its parents.
 fn Table.variance(self, tree: Pedigree, plant: Plant) -> Fraction {
+  proved require @is_right(tree), plant < tree.origins.size
+  proved require every parent in tree.origins[plant].sources() {
+    @has(Pair.of(tree, parent, parent))
+  }
+
+  claim result.value().equals(colleau.variance(tree, plant))
+  claim result.exponent <= 2 * tree.origins.size + 3
+
   match tree.origins[plant] {
     :founder => Fraction.whole(1).half()
     :pure => Fraction.whole(1)
-    :cross(first, second) => mean(@diversity(tree, first), @diversity(tree, second)).half()
+    :cross(first, second) => {
+      (by_first, by_second) = (@diversity(tree, first), @diversity(tree, second))
+      value = mean(by_first, by_second)
+      proof ratio.mean_of_equals(
+        value.value(),
+        by_first.value(),
+        by_second.value(),
+        genetics.kinship(tree, first, first).complement(),
+        genetics.kinship(tree, second, second).complement(),
+      )
+      value.half()
+    }
     :selfing(parent) => @diversity(tree, parent).half()
     :doubled(parent) => @diversity(tree, parent)
     :clone(_) => Fraction.whole(0)
@@ -75,5 +253,9 @@ fn Table.variance(self, tree: Pedigree, plant: Plant) -> Fraction {
 
 // The chance that two draws from a plant don't descend from the same copy.
 fn Table.diversity(self, tree: Pedigree, plant: Plant) -> Fraction {
+  proved require @is_right(tree), plant < tree.origins.size, @has(Pair.of(tree, plant, plant))
+  claim result.value().equals(genetics.kinship(tree, plant, plant).complement())
+  claim result.exponent <= 2 * tree.origins.size + 1
+
   @kinship(tree, plant, plant).complement()
 }
