@@ -78,8 +78,20 @@ pub fn Fraction.complement(self) -> Fraction {
 pub fn Fraction.is_below(self, other: Fraction) -> Bool {
   claim result == @value().is_below(other.value())
 
-  exponent = max(@exponent, other.exponent)
-  @numerator_over(exponent).compare(other.numerator_over(exponent)) < 0
+  // Two fractions in lowest terms can only be equal if they have the same denominator.
+  if @exponent < other.exponent { return not other.is_below_coarser(self) }
+  @is_below_coarser(other)
+}
+
+// The bits that are shifted out can't matter, since `coarser` has none there.
+fn Fraction.is_below_coarser(self, coarser: Fraction) -> Bool {
+  require @exponent >= coarser.exponent
+  claim result == @value().is_below(coarser.value())
+  claim @exponent == coarser.exponent or not @value().equals(coarser.value())
+
+  gap = @exponent - coarser.exponent
+  proof big.exponents_add(2, gap, coarser.exponent)
+  @numerator.shr(gap).compare(coarser.numerator) < 0
 }
 
 // Returns what the numerator would be if the denominator were 2^exponent.

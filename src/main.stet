@@ -104,9 +104,22 @@ fn print_inbreeding(listed: Records, names: [Name]) {
 }
 
 fn print_mates(listed: Records, plant: Name, candidates: [Name], top: Top) {
+  claim succeeds == (listed.plants.has(plant) and candidates.all(name => listed.plants.has(name)))
+  claim never uses Stdout except [Console.print]
+  claim if succeeds {
+    Console.print.calls.size == mates.least_related(listed, plant, candidates, top).size
+  }
+
+  claim before Console.print(line) {
+    mate = mates.least_related(listed, plant, candidates, top)[Console.print.calls.size]
+    line == "{listed.spellings[listed.plants[mate.name]]}\t{mate.kinship.text()}"
+  }
+
   _ = find(listed, plant)
   for name in candidates { _ = find(listed, name) }
-  for mate in mates.least_related(listed, plant, candidates, top) {
+  for at, mate in mates.least_related(listed, plant, candidates, top) {
+    invariant Console.print.calls.size == at
+
     Console.print("{listed.spellings[listed.plants[mate.name]]}\t{mate.kinship.text()}")
   }
 }
@@ -142,6 +155,15 @@ fn run(command: Command) {
   claim before print_inbreeding(listed, names) {
     command is :inbreeding(_, plants)
       and names == (if plants.is_empty() { listed.plants.keys() } else { plants })
+      and last load returned loaded
+      and identical(listed, loaded)
+  }
+
+  claim before print_mates(listed, asked, names, top) {
+    command is :mates(_, plant, candidates, options)
+      and asked == plant
+      and names == (if candidates.is_empty() { listed.plants.keys() } else { candidates })
+      and top == options.top
       and last load returned loaded
       and identical(listed, loaded)
   }

@@ -1,7 +1,9 @@
 // Chooses the candidates that are least related to a plant.
 import ./fraction { Fraction }
+import ./genetics
 import ./name { Name }
 import ./pedigree { Plant }
+import ./ratio { Ratio }
 import ./records { Records }
 import ./relatedness
 
@@ -11,17 +13,128 @@ pub data Mate { name: Name, kinship: Fraction }
 // name, so that the order of the file's rows doesn't decide who's listed.
 pub fn least_related(listed: Records, plant: Name, candidates: [Name], top: Size) -> List<Mate> {
   require listed.plants.has(plant), candidates.all(name => listed.plants.has(name))
+  claim never panics except ["deep recursion"]
+  claim terminates
+
+  // Each is a candidate other than the plant, with its exact kinship.
+  claim every mate in result {
+    candidates.has(mate.name)
+      and mate.name != plant
+      and mate.kinship.value().equals(kinship(listed, plant, mate.name))
+  }
+
+  // They're in order, and none is listed twice.
+  claim every later in 0..result.size {
+    every earlier in 0..later {
+      ranks_before(listed, plant, result[earlier].name, result[later].name)
+    }
+  }
+
+  claim result.all_distinct(mate => mate.name)
+
+  // A candidate is left out only if the list is full of ones that rank before it.
+  claim result.size <= top
+  claim every name in candidates {
+    name == plant
+      or result.any(mate => mate.name == name)
+      or (result.size == top
+        and every mate in result { ranks_before(listed, plant, mate.name, name) })
+  }
+
+  // A less related candidate is never passed over.
+  claim every name in candidates {
+    every mate in result {
+      if name != plant
+          and kinship(listed, plant, name).is_below(kinship(listed, plant, mate.name)) {
+        result.any(other => other.name == name)
+      }
+    }
+  }
 
   kinships = relatedness.kinship_with_all(listed.tree, listed.plants[plant])
+  var ranked =
+    others_by_name(plant, candidates).map(name => Candidate { name, plant: listed.plants[name] })
+  sort_by_kinship(edit ranked, kinships)
+  prove every later in 0..ranked.size {
+    every earlier in 0..later {
+      ranks_before(listed, plant, ranked[earlier].name, ranked[later].name)
+    }
+  } by {
+    (a, b) = (ranked[earlier], ranked[later])
+    (with_a, with_b) = (kinship(listed, plant, a.name), kinship(listed, plant, b.name))
+    ratio.order_of_equals(kinships[a.plant].value(), kinships[b.plant].value(), with_a, with_b)
+    ratio.order_of_equals(kinships[b.plant].value(), kinships[a.plant].value(), with_b, with_a)
+  }
+
+  prove every name in candidates { name == plant or ranked.any(each => each.name == name) }
+  ranked.first_items(top).map(each => Mate { name: each.name, kinship: kinships[each.plant] })
+}
+
+fn others_by_name(plant: Name, candidates: [Name]) -> List<Name> {
+  claim every name: Name { result.has(name) == (candidates.has(name) and name != plant) }
+  claim result.strictly_sorted((a, b) => a < b)
+
   var names = candidates.filter(name => name != plant)
   names.sort()
   names.dedup()
+  names
+}
 
-  // The sort is stable, which keeps the names in order within a tie.
-  var ranked = names.map(name => Candidate { name, plant: listed.plants[name] })
-  ranked.sort_with((a, b) => kinships[a.plant].is_below(kinships[b.plant]))
-  ranked.first_items(top).map(each => Mate { name: each.name, kinship: kinships[each.plant] })
+// The sort is stable, so candidates that tie stay in order of name.
+fn sort_by_kinship(edit ranked: List<Candidate>, kinships: [Fraction]) {
+  proved require ranked.strictly_sorted((a, b) => a.name < b.name)
+  proved require every each in ranked { each.plant < kinships.size }
+  claim is_permutation(ranked, old ranked)
+  claim every later, b in ranked {
+    every a in ranked[..later] {
+      (with_a, with_b) = (kinships[a.plant].value(), kinships[b.plant].value())
+      with_a.is_below(with_b) or (not with_b.is_below(with_a) and a.name < b.name)
+    }
+  }
+
+  prove every a in ranked {
+    every b in ranked {
+      every c in ranked {
+        not is_lower(kinships, a, c) or is_lower(kinships, a, b) or is_lower(kinships, b, c)
+      }
+    }
+  } by {
+    ratio.order_is_weak(
+      kinships[a.plant].value(),
+      kinships[b.plant].value(),
+      kinships[c.plant].value(),
+    )
+  }
+
+  prove every a in ranked {
+    every b in ranked { not (is_lower(kinships, a, b) and is_lower(kinships, b, a)) }
+  }
+
+  prove is_strict_weak_order(ranked, (a, b) => is_lower(kinships, a, b))
+  ranked.sort_with((a, b) => is_lower(kinships, a, b))
+  prove ranked.sorted((a, b) => is_lower(kinships, a, b))
+}
+
+fn is_lower(kinships: [Fraction], a: Candidate, b: Candidate) -> Bool {
+  require a.plant < kinships.size, b.plant < kinships.size
+  claim result == kinships[a.plant].value().is_below(kinships[b.plant].value())
+
+  kinships[a.plant].is_below(kinships[b.plant])
 }
 
 // It has no Fraction, since copying a deep line's would double the memory that they take.
 type Candidate { name: Name, plant: Plant }
+
+spec fn kinship(listed: Records, plant: Name, other: Name) -> Ratio {
+  require listed.plants.has(plant), listed.plants.has(other)
+
+  genetics.kinship(listed.tree, listed.plants[plant], listed.plants[other])
+}
+
+// Whether `a` is less related to the plant than `b` is, or ties with it and has the earlier name.
+spec fn ranks_before(listed: Records, plant: Name, a: Name, b: Name) -> Bool {
+  require listed.plants.has(plant), listed.plants.has(a), listed.plants.has(b)
+
+  (with_a, with_b) = (kinship(listed, plant, a), kinship(listed, plant, b))
+  with_a.is_below(with_b) or (with_a.equals(with_b) and a < b)
+}

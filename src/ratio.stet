@@ -98,3 +98,14 @@ proof fn mean_of_multiples(a: Ratio, b: Ratio, x: Ratio) {
   require a.bottom > 0, b.bottom > 0, x.bottom > 0
   claim mean(a.times(x), b.times(x)).equals(mean(a, b).times(x))
 }
+
+pub proof fn order_of_equals(a: Ratio, b: Ratio, same_a: Ratio, same_b: Ratio) {
+  require a.equals(same_a), b.equals(same_b)
+  claim a.is_below(b) == same_a.is_below(same_b)
+}
+
+// What a sort needs of its comparison.
+pub proof fn order_is_weak(a: Ratio, b: Ratio, c: Ratio) {
+  require a.bottom > 0, b.bottom > 0, c.bottom > 0
+  claim not a.is_below(c) or a.is_below(b) or b.is_below(c)
+}
