@@ -75,11 +75,6 @@ pub proof fn adds_up_to_share(
   ratio.times_of_equals(handed.times(part), handed, part, childs, part)
   ratio.plus_of_equals(sum, had, handed.times(part), own, childs.times(part))
   share_is_handed_on(tree, child, plant, other)
-  ratio.equals_is_transitive(
-    sum,
-    own.plus(childs.times(part)),
-    share_from(tree, place, plant, other),
-  )
 }
 
 // How much of `child` came straight from `other`: none, half or all.
@@ -201,9 +196,4 @@ pub proof fn adds_up_to_kinship(
 
   ratio.plus_of_equals(sum, inherited, added, traced(tree, other, plant), extra(tree, plant, other))
   kinship_is_traced_plus_extra(tree, plant, other)
-  ratio.equals_is_transitive(
-    sum,
-    traced(tree, other, plant).plus(extra(tree, plant, other)),
-    kinship(tree, other, plant),
-  )
 }

@@ -89,9 +89,6 @@ pub proof fn mean_is_linear(
 proof fn mean_of_sums(middle: Ratio, a: Ratio, b: Ratio, c: Ratio, d: Ratio) {
   require middle.equals(mean(a.plus(b), c.plus(d)))
   claim middle.equals(mean(a, c).plus(mean(b, d)))
-
-  once = mean(a.plus(b), c.plus(d))
-  prove mean(a, c).plus(mean(b, d)) == Ratio { top: 2 * once.top, bottom: 2 * once.bottom }
 }
 
 proof fn mean_of_multiples(a: Ratio, b: Ratio, x: Ratio) {

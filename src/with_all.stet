@@ -201,7 +201,6 @@ fn hand_on(tree: Pedigree, child: Plant, edit values: List<Fraction>) {
       } by {
         handed = was[child].value().times(colleau.portion(tree, child, other))
         if other == first or other == second {
-          prove handed == was[child].value().half()
           ratio.plus_of_equals(
             values[other].value(),
             was[other].value(),
