@@ -45,6 +45,7 @@
 - Finding a plant's ten best mates in that programme takes seconds too.
 - Mates that tie are ordered by the Unicode code points of their names, so `L10` is before `L2`, and
   `Z` before `a`. Neither the order that I name them in nor which spelling of a name I use matters.
+- The N of `--top` may have a plus sign or leading zeros. If `--top` is given twice, the last counts.
 - In the file, spaces around a cell, empty cells at the end of a row and blank rows are ignored, and
   an origin may be in either case. There are no comments, and no columns after the count. A line
   break in a cell is refused, even at its edge, unless it's in the header.

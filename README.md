@@ -9,9 +9,21 @@ fractions in lowest terms. Build it with `stet release -o out/pedigree`.
     F2	1/2
     F3	3/4
     Twin cross	1/2
+    $ out/pedigree mates example.csv F3 --top 3
+    Windfall	1/8
+    Gala	1/4
+    Red Delicious	1/4
 
 `inbreeding` prints a name, a tab and a fraction on each line. With no names, it prints every plant,
 in the file's order. Write `-` for the file to read standard input.
+
+`mates FILE PLANT [CANDIDATES...] [--top N]` finds the partners that would give the least inbred
+seedlings. It prints the N candidates that have the lowest kinship with PLANT, lowest first, each
+with a tab and that kinship. Candidates that tie go by name.
+- With no CANDIDATES, every plant that has a row is one. PLANT itself is never listed, but its
+  ancestors, offspring and clones can be. A candidate that's named twice counts once.
+- N is a whole number from 1 to 1000000, and is 10 if it's left out. With fewer candidates, all of
+  them are printed, and with none, nothing is.
 
 ## The pedigree file
 It's CSV in UTF-8, as a spreadsheet exports it, with a row for each plant, in any order. See
@@ -34,6 +46,9 @@ It's CSV in UTF-8, as a spreadsheet exports it, with a row for each plant, in an
 - COUNT is always the fifth cell. It's a whole number from 1 to 100, and is 1 if it's empty or left
   out. The unnamed plants within a count belong to that row alone, and can't be asked about. So if
   two lines share their early generations, give the last one that they share a row.
+- **Take care if you number your plants.** `X,backcross,A,3` is one cross of A with the plant named
+  `3`, and not three backcrosses. If a plant has that name, the row is accepted with no warning. For
+  three backcrosses, name the recurrent parent first: `X,backcross,A,RECURRENT,3`.
 - A pure line or a doubled haploid has an inbreeding of 1. Each doubled haploid is a separate draw,
   so two from one parent aren't clones.
 - Names are case-sensitive, and may have spaces. Put double quotes around one that has a comma.
@@ -87,6 +102,21 @@ The last three take about four times the memory, and at least four times as long
 as does printing every generation of a selfed line. Doubling the parents in each generation does
 about the same. The command sets no limit, so a large enough pedigree runs out of memory.
 
+`mates` works out the inbreeding of PLANT's ancestors in that way, and then its kinship with every
+plant in a few steps for each, however few candidates are named. It holds all of those numbers at
+once, so a line that's twice as deep can take four times the memory. For one pair in a very deep
+line, `kinship` is far cheaper.
+
+| Pedigree | Ten best mates of a last plant | Memory |
+|-|-|-|
+| the 100,000 lines above, selfed 5 generations | 0.8 s | 150 MB |
+| the same, selfed 100 generations | 9 s | 2.1 GB |
+| 100,000 generations of selfing | 3 s | 660 MB |
+| 100,000 generations of backcrossing | 8 s | 640 MB |
+| 100,000 generations, each a cross of the two before | 16 s | 1.8 GB |
+| 1,000 generations of 100 random crosses | 3 s | 110 MB |
+| 30 generations of 1,000 random crosses | 12 s | 180 MB |
+
 ## What's proved
 The proofs begin once the text has been split into rows of cells, and end at the lines that are
 printed. They rely on the claims of Stet's own libraries, and on there being enough memory.
@@ -102,18 +132,24 @@ Reading ([src/meaning.stet](src/meaning.stet) says what the rows mean):
   the right names and its row's line number, and each plant's row does name the next as a parent.
 
 Answers:
-- Each command prints one answer for each question, about the plants that were named, and nothing
-  else. A run that's refused prints none, and doesn't exit with 0.
+- `kinship` and `inbreeding` print one answer for each question, about the plants that were named,
+  and nothing else. `mates` prints a line for each mate that it chose, and nothing else. A run
+  that's refused prints none, and doesn't exit with 0.
 - Each answer is exactly what the textbook recurrence in [src/genetics.stet](src/genetics.stet)
   gives, lies between 0 and 1, is in lowest terms and has the right digits.
-- Once a pedigree is accepted, working out its fractions never panics and always ends. That doesn't
-  limit the time or the memory.
-- The order of the rows doesn't change an answer, and nor does adding rows for other plants, if the
-  file is still valid.
+- `mates` lists only candidates, each at most once, and never the plant itself. Each fraction is the
+  recurrence's kinship for that pair, as `kinship`'s is. They're in order of kinship, and then of
+  name. It lists at most N, and leaves a candidate out only if it lists N that all come before it in
+  that order. So none that's left out is less related than one that's listed.
+- Once a pedigree is accepted, working out its fractions and ranking them never panics and always
+  ends. That doesn't limit the time or the memory, or the stack that Stet's library uses to multiply
+  long numbers for `mates`.
+- The order of the rows doesn't change a kinship or an inbreeding, and nor does adding rows for
+  other plants, if the file is still valid.
 - By the recurrence, kinship is the same in both directions, a clone has its source's kinship with
   every plant, and a cross of two clones of a plant is as inbred as a selfing of it. Two
   doubled haploids of one parent have just the kinship that the parent has with itself.
-- A file with counts gives the same answers as one in which each of those generations, and each `?`,
+- A file with counts gives the same numbers as one in which each of those generations, and each `?`,
   has a row of its own.
 - A pure line or a doubled haploid has an inbreeding of 1, and a kinship of 1 with itself. So does
   every plant that comes from it by selfing and cloning alone, with any counts.
@@ -129,9 +165,9 @@ Only tested:
   are compared with a count over every way that their genes could be inherited.
 - Opening the right file, splitting it into cells, counting its lines, and skipping spaces, blank
   rows and the header. Drawn pedigrees are written as shuffled files, with and without mistakes, and
-  run through both commands.
+  run through each command.
 - Which spellings are the same name. The proofs take that from [src/name.stet](src/name.stet).
-- The command line, which exit code a refusal has, the wording of the other messages, and that a
-  message reaches standard error.
+- The command line, with N's range and default, which exit code a refusal has, the wording of the
+  other messages, and that a message reaches standard error.
 - Speed. [test/large.py](test/large.py) runs pedigrees of up to 100,000 generations and a programme
   of 100,000 lines under a time limit, and drawn ones of 600 plants. Memory is only measured by hand.
