@@ -107,7 +107,7 @@ plant in a few steps for each, however few candidates are named. It holds all of
 once, so a line that's twice as deep can take four times the memory. For one pair in a very deep
 line, `kinship` is far cheaper.
 
-| Pedigree | Ten best mates of a last plant | Memory |
+| Pedigree, asked for the ten best mates of its last plant | Time | Memory |
 |-|-|-|
 | the 100,000 lines above, selfed 5 generations | 0.8 s | 150 MB |
 | the same, selfed 100 generations | 9 s | 2.1 GB |
