@@ -137,13 +137,12 @@ Answers:
   that's refused prints none, and doesn't exit with 0.
 - Each answer is exactly what the textbook recurrence in [src/genetics.stet](src/genetics.stet)
   gives, lies between 0 and 1, is in lowest terms and has the right digits.
-- `mates` lists only candidates, each at most once, and never the plant itself. Each fraction is the
-  recurrence's kinship for that pair, as `kinship`'s is. They're in order of kinship, and then of
-  name. It lists at most N, and leaves a candidate out only if it lists N that all come before it in
-  that order. So none that's left out is less related than one that's listed.
-- Once a pedigree is accepted, working out its fractions and ranking them never panics and always
-  ends. That doesn't limit the time or the memory, or the stack that Stet's library uses to multiply
-  long numbers for `mates`.
+- `mates` lists the first N candidates in order of kinship and then of name, or all of them if there
+  are fewer. So none that's left out is less related than one that's listed. It lists none twice,
+  and never the plant itself. Each fraction is the one that `kinship` gives for that pair.
+- Once a pedigree is accepted, working out its fractions and ranking them always ends, and doesn't
+  crash. Nothing is proved about how much time or memory that takes, or that `mates` won't run out
+  of stack.
 - The order of the rows doesn't change a kinship or an inbreeding, and nor does adding rows for
   other plants, if the file is still valid.
 - By the recurrence, kinship is the same in both directions, a clone has its source's kinship with
@@ -154,13 +153,12 @@ Answers:
 - A pure line or a doubled haploid has an inbreeding of 1, and a kinship of 1 with itself. So does
   every plant that comes from it by selfing and cloning alone, with any counts.
 
-Checked on every run, since the proofs above rely on it: that the order found for the plants has
-each after its parents, that the spans used to skip unrelated pairs hold each plant's founders, and
-that a loop that was found is real. A slip in finding these would panic, and couldn't give a wrong
-answer.
+The proofs rely on three things that are checked on every run: that plants are worked on after their
+parents, that pairs which are skipped as unrelated have no founder in common, and that a loop that
+was found is real. If a check failed, the command would crash, and not give a wrong answer.
 
 Only tested:
-- That those checks always pass, and that reading a file and printing an answer don't panic.
+- That those checks always pass, and that reading a file and printing an answer don't crash.
 - That the recurrence gives the chance of shared descent. Small pedigrees, with every kind of row,
   are compared with a count over every way that their genes could be inherited.
 - Opening the right file, splitting it into cells, counting its lines, and skipping spaces, blank
