@@ -112,6 +112,27 @@ test "the help shows the file's layout" with scenarios {
   })
 }
 
+// ## Headers
+
+const ran_into_header = "a row ran into the header (look for a missing line end or a stray quote)"
+
+test "a header that has swallowed plants is refused" with scenarios {
+  with_tool(() => {
+    scenarios.write_file(
+      "p.csv",
+      "plant,origin,parent 1,parent 2Wild,founder\nGala,founder\nS,selfing,Gala\n",
+    )
+    expect run_command("mates p.csv S") == refused(1, "p.csv:1: {ran_into_header}")
+    scenarios.write_file("p.csv", "\nplant,origin,\"notes\nA, Pure \nB,founder x\"\nC,founder\n")
+    expect run_command("inbreeding p.csv") == refused(1, "p.csv:2: {ran_into_header}")
+    scenarios.write_file(
+      "p.csv",
+      "plant,origin,parent 1,parent 2\u{2028}A,founder\u{2028}B,pure\u{2028}",
+    )
+    expect run_command("inbreeding p.csv") == refused(1, "p.csv:1: {ran_into_header}")
+  })
+}
+
 // ## Inbred lines
 
 test "each doubled haploid is a separate draw from its parent" with scenarios {
