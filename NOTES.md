@@ -1,8 +1,11 @@
 # Notes
 
 ## Open questions
-- In what order should `mates` list candidates that are equally related, and which of them make the
-  top N? The ticket doesn't say, and rule 6 forbids the file's order. For now they go by name.
+- Should more headers be refused, for rule 12? A row with a second mistake can still pass for titles:
+  one with a misspelled origin that's joined to the header (`parent 2Wild,foundr`), one that's joined
+  to it inside stray quotes, or a lone row between U+2028 line ends in a file that's cut short in the
+  next name. These look like real titles, such as `"notes (cross, selfing)"`, and the ticket says that
+  other headers stay accepted, so for now they do.
 
 ## Rules that must always hold
 1. The kinship that I'm given is the chance that a gene copy drawn from each plant descends from the
@@ -24,6 +27,7 @@
 10. Each fraction that `mates` prints is exactly what `kinship` gives for that pair.
 11. No candidate that `mates` leaves out is less related to my plant than one that it lists, however
     small the difference.
+12. No plant's row is ever skipped as part of a header without my being told.
 
 ## Other rules
 - The whole file has to be valid, even the part that a question doesn't touch. Only the first
@@ -49,6 +53,7 @@
 - In the file, spaces around a cell, empty cells at the end of a row and blank rows are ignored, and
   an origin may be in either case. There are no comments, and no columns after the count. A line
   break in a cell is refused, even at its edge, unless it's in the header.
+- In a title, a line break is LF, CR, a vertical tab, a form feed, U+0085, U+2028 or U+2029.
 - A name can't be empty or `?`, or hold a tab, a line break or another control character. On the
   command line, one that starts with a dash goes after `--`.
 - Names that are merely similar, such as `Gala` and `gala`, or `Cox's` and `Cox’s`, are different

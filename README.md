@@ -56,6 +56,8 @@ It's CSV in UTF-8, as a spreadsheet exports it, with a row for each plant, in an
   of spaces between words, or in whether an accent is typed as a character of its own. An answer is
   printed beside the spelling in its plant's own row.
 - The first row may be a header, which is known by `origin` in its second column.
+- A header is refused if a row seems to have run into it: if any title but the first is just an
+  origin, such as `Founder`, or if any title has both a comma and a line break.
 
 Three backcrosses to a pure line, and then three generations of selfing:
 

@@ -83,7 +83,12 @@ fn read_rows(text: Str) -> List<Row> {
     // A spreadsheet pads short rows, and writes a blank one as commas.
     while cells.last() == "" { _ = cells.pop() }
     if cells.is_empty() { continue }
-    if not (is_first and is_header(cells)) { rows.push(read_row(reader.line, cells)) }
+    if is_first and is_header(cells) {
+      check_header(reader.line, reader.row)
+    } else {
+      rows.push(read_row(reader.line, cells))
+    }
+
     is_first = false
   }
 
@@ -96,6 +101,23 @@ fn is_padding(c: Char) -> Bool { c.is_space() and c != '\n' and c != '\r' }
 fn is_header(cells: [Text]) -> Bool {
   cells.get(1) is some(title) and unicode.trim(title).equals_no_case_ascii("origin")
 }
+
+// The titles are untrimmed, since a line break at the edge of one counts.
+fn check_header(line: Int, titles: [Text]) {
+  if titles[1..].any(is_origin)
+      or titles.any(title => title.has(',') and title.chars.any(is_line_break)) {
+    fail Mistake {
+      line,
+      message: "a row ran into the header (look for a missing line end or a stray quote)",
+    }
+  }
+}
+
+fn is_origin(title: Str) -> Bool {
+  Kind.from_name(unicode.trim(title).lower_ascii()) is not none
+}
+
+fn is_line_break(c: Char) -> Bool { c is '\n'..='\r' | '\u{85}' | '\u{2028}' | '\u{2029}' }
 
 fn read_row(line: Int, cells: [Text]) -> Row {
   claim succeeds == is_well_formed(cells)
