@@ -133,6 +133,21 @@ test "a header that has swallowed plants is refused" with scenarios {
   })
 }
 
+const swapped_columns =
+  "the recurrent parent goes in the fourth cell: NAME,backcross,PLANT,RECURRENT,COUNT"
+
+test "a header that puts the recurrent parent third is refused" with scenarios {
+  swapped =
+    "plant,origin,Recurrent parent,donor,count\nElite,pure\nDonor,pure\nX,backcross,Elite,Donor,3\n"
+  wrapped = "clone,origin,Non-recurrent parent,\"Recurrent\nparent\",\"Selfing\ngenerations\","
+    + "\"notes (cross, selfing)\"\nElite,pure\nDonor,pure\nX,backcross,Donor,Elite,3"
+  with_tool(() => {
+    scenarios.write_file("p.csv", swapped)
+    expect run_command("kinship p.csv X Elite") == refused(1, "p.csv:1: {swapped_columns}")
+    expect run_command("kinship - X Elite", input: wrapped) == printed("7/8\n")
+  })
+}
+
 // ## Inbred lines
 
 test "each doubled haploid is a separate draw from its parent" with scenarios {
