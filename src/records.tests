@@ -213,6 +213,17 @@ test "a comma and a line break in any title are refused, even at its edge" {
     == "1: a row ran into the header (look for a missing line end or a stray quote)"
 }
 
+test "a backcross goes back to the parent that's titled recurrent, or the header is refused" {
+  title = each("recurrent", " RECURRENT parent", "\u{a0}Recurrent_2", "\"\nRecurrent\nparent\"")
+  other = each("donor", "Non-recurrent parent", "")
+  expect parse(
+    "plant,origin,{other},{title}\nElite,pure\nDonor,pure\nX,backcross,Donor,Elite,2"
+  ).tree.origins == [:pure, :pure, :cross(3, 0), :cross(1, 0)]
+  expect mistake_in(
+    "\nplant,origin,{title},{other}\nElite,pure\nDonor,pure\nX,backcross,Elite,Donor,2"
+  ) == "2: the recurrent parent goes in the fourth cell: NAME,backcross,PLANT,RECURRENT,COUNT"
+}
+
 test "a misspelled parent or a repeated name is reported" {
   expect mistake_in("Gala,founder\nB,selfing,gala")
     == `2: "gala" isn't listed (give it a row, or write ? if it's unknown)`
