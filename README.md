@@ -58,6 +58,10 @@ It's CSV in UTF-8, as a spreadsheet exports it, with a row for each plant, in an
 - The first row may be a header, which is known by `origin` in its second column.
 - A header is refused if a row seems to have run into it: if any title but the first is just an
   origin, such as `Founder`, or if any title has both a comma and a line break.
+- **Titles never reorder the columns.** Cells are always read as in the table above. A header whose
+  third title begins with `recurrent`, in any case, is refused, since that parent goes in the fourth.
+- **A file that's cut short in its last row may go unnoticed,** since that row needs no line end.
+  `X,selfing,A,,5` is still a row without its `5`, and gives another number.
 
 Three backcrosses to a pure line, and then three generations of selfing:
 

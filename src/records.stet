@@ -111,6 +111,13 @@ fn check_header(line: Int, titles: [Text]) {
       message: "a row ran into the header (look for a missing line end or a stray quote)",
     }
   }
+
+  if titles.get(2) is some(third) and unicode.trim(third).lower_ascii().starts_with("recurrent") {
+    fail Mistake {
+      line,
+      message: "the recurrent parent goes in the fourth cell: NAME,backcross,PLANT,RECURRENT,COUNT",
+    }
+  }
 }
 
 fn is_origin(title: Str) -> Bool {
