@@ -100,6 +100,19 @@ test "an accent that's typed as one character or as two is the same name" with s
   })
 }
 
+test "a direction mark in a name is ignored, and an override is refused by its code"
+    with scenarios {
+  pasted = "Gala,founder\nSport\u{200f},clone,Gala\u{200e}\nS,cross,\u{200f}Gala,Sport\nT,selfing,S\u{61c}\n"
+  with_tool(() => {
+    expect run_command("inbreeding -", input: pasted)
+      == printed("Gala\t0\nSport\u{200f}\t0\nS\t1/2\nT\t3/4\n")
+    expect run_command("inbreeding -", input: "Gala,founder\nS,selfing,\u{202e}Gala\n") == refused(
+      1,
+      "standard input:2: a cell has a tab, a line break or another control character (U+202E)",
+    )
+  })
+}
+
 test "the help shows the file's layout" with scenarios {
   with_tool(() => {
     help = run_command("--help").stdout
