@@ -132,6 +132,25 @@ test "a count doesn't hide another mistake in its row" {
     == "1: a selfing ends with its count, in the fifth cell"
 }
 
+fn control_mistake(line: Int, code: Str) -> Text {
+  "{line}: a cell has a tab, a line break or another control character (U+{code})"
+}
+
+test "every invisible character in a name is ignored, unless it reorders the text after it" {
+  for code in 0..=0xffff {
+    c = Char.of(u32(code)) else continue
+    if not unicode.is_default_ignorable(c) { continue }
+    reorders = 0x202a <= code <= 0x202e or 0x2066 <= code <= 0x2069
+    expect mistake_in("Ga{c}la,founder\nB,cross,{c}Gala,Gala{c}")
+      == if reorders { control_mistake(1, code.hex(4).upper_ascii()) } else { "accepted" }
+  }
+}
+
+test "a direction mark is still refused in an origin or a count" {
+  (mark, code) = each(("\u{200e}", "200E"), ("\u{200f}", "200F"), ("\u{61c}", "061C"))
+  expect mistake_in(each("A,founder{mark}", "A,selfing,?,,{mark}3")) == control_mistake(1, code)
+}
+
 test "two stray quotes don't make one plant out of two rows" {
   expect mistake_in(each("\",selfing,?,\n\",clone,?,", "\"Gala,founder\n\",selfing,?"))
     == "1: a cell has a tab, a line break or another control character"

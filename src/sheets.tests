@@ -12,8 +12,8 @@ const stems: List<Text> = ["p", "P", "Cox, red ", "the \"big\" ", "Süße ", "?"
 
 pub fn name_of(plant: Int) -> Text { "{stems[plant % stems.size]}{plant / stems.size}" }
 
-// A soft hyphen, a zero-width space and joiner, a word joiner, a variation selector and a
-// byte-order mark
+// A soft hyphen, a zero-width space and joiner, a word joiner, a variation selector, a
+// byte-order mark and the three direction marks
 const invisibles: List<Text> = [
   "\u{ad}",
   "\u{200b}",
@@ -21,6 +21,9 @@ const invisibles: List<Text> = [
   "\u{2060}",
   "\u{fe0f}",
   "\u{feff}",
+  "\u{200e}",
+  "\u{200f}",
+  "\u{61c}",
 ]
 
 const spaces: List<Text> = ["  ", "\u{a0}", "\u{202f}", "\u{3000}", " \u{200b} "]
