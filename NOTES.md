@@ -56,6 +56,7 @@
 - In a title, a line break is LF, CR, a vertical tab, a form feed, U+0085, U+2028 or U+2029.
 - A name can't be empty or `?`, or hold a tab, a line break or another control character. On the
   command line, one that starts with a dash goes after `--`.
+- A direction mark is ignored only in a name. In an origin or a count, it's a control character.
 - Names that are merely similar, such as `Gala` and `gala`, or `Cox's` and `Cox’s`, are different
   plants. If only one has a row, the other is reported as not listed.
 - Cells are separated by commas, and lines end in LF or CR LF. An export with semicolons, with lone

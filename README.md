@@ -55,6 +55,8 @@ It's CSV in UTF-8, as a spreadsheet exports it, with a row for each plant, in an
 - Two spellings are the same name if they differ only in invisible characters, in the kind or number
   of spaces between words, or in whether an accent is typed as a character of its own. An answer is
   printed beside the spelling in its plant's own row.
+- The direction marks U+200E, U+200F and U+061C count as invisible in a name. Control characters, and
+  those that override, embed or isolate a direction, are refused by their code, such as `U+202E`.
 - The first row may be a header, which is known by `origin` in its second column.
 - A header is refused if a row seems to have run into it: if any title but the first is just an
   origin, such as `Founder`, or if any title has both a comma and a line break.

@@ -5,8 +5,11 @@ part of records
 spec fn is_well_formed(cells: [Text]) -> Bool {
   if cells.size < 2 or Name(cells[0]) == unknown_parent { return false }
   origin = cells[1].lower_ascii()
-  (every cell in cells {
-    every c in cell.chars { not c.is_unsafe_to_print() }
+  (every at, cell in cells {
+    every c in cell.chars {
+      not c.is_unsafe_to_print()
+        or (at != 1 and at != 4 and c is '\u{200e}' | '\u{200f}' | '\u{61c}')
+    }
   })
     and (every at, cell in cells {
       at == 1 or at == 4 or (at == 3 and origin == "selfing") or not Name(cell).is_empty()

@@ -138,10 +138,7 @@ fn read_row(line: Int, cells: [Text]) -> Row {
       and result.count == if cells.size == 5 { value_of_digits(cells[4], 10) } else { 1 }
   }
 
-  if cells.any(cell => cell.chars.any(c => c.is_unsafe_to_print())) {
-    fail Mistake { line, message: "a cell has a tab, a line break or another control character" }
-  }
-
+  check_characters(line, cells)
   [spelling, origin, ..] = cells
     else fail Mistake { line, message: "expected a plant's name, a comma and its origin" }
   name = Name(spelling)
@@ -176,6 +173,24 @@ fn read_row(line: Int, cells: [Text]) -> Row {
 
   Row { line, spelling, name, kind, parents, count }
 }
+
+fn check_characters(line: Int, cells: [Text]) {
+  for column, cell in cells {
+    is_name = column is 0 | 2 | 3
+    for c in cell.chars {
+      if c.is_unsafe_to_print() and not (is_name and is_direction_mark(c)) {
+        code = Int(c).hex(4).upper_ascii()
+        fail Mistake {
+          line,
+          message: "a cell has a tab, a line break or another control character (U+{code})",
+        }
+      }
+    }
+  }
+}
+
+// A Name leaves these out, as it does other invisible characters.
+fn is_direction_mark(c: Char) -> Bool { c is '\u{200e}' | '\u{200f}' | '\u{61c}' }
 
 fn read_count(line: Int, kind: Kind, cells: [Text]) -> Count {
   cell = cells.get(count_column) else return 1

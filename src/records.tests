@@ -65,8 +65,9 @@ test "a malformed row is reported with its line" {
     == "1: a cross needs two parents (write ? if one is unknown)"
   expect mistake_in("A,backcross,?")
     == "1: a backcross needs two parents (write ? if one is unknown)"
-  expect mistake_in(each("A\tB,founder", "\"A\nB\",founder", "A,clone,\u{1b}[2J"))
-    == "1: a cell has a tab, a line break or another control character"
+  expect mistake_in("A\tB,founder") == control_mistake(1, "0009")
+  expect mistake_in("\"A\nB\",founder") == control_mistake(1, "000A")
+  expect mistake_in("A,clone,\u{1b}[2J") == control_mistake(1, "001B")
   expect mistake_in("A,founder\n\"B,founder") == "2: a quote isn't closed"
 }
 
@@ -153,16 +154,16 @@ test "a direction mark is still refused in an origin or a count" {
 
 test "two stray quotes don't make one plant out of two rows" {
   expect mistake_in(each("\",selfing,?,\n\",clone,?,", "\"Gala,founder\n\",selfing,?"))
-    == "1: a cell has a tab, a line break or another control character"
+    == control_mistake(1, "000A")
 }
 
 test "a plant's row never runs on to a second line, wherever the break is" {
   var cells: List<Text> = [" B ", " cross ", " A ", " ? ", " "]
   edit broken = cells[each(0..cells.size)]
-  broken.insert(each(0..=broken.size), each("\n", "\r\n", "\r"))
+  (end, code) = each(("\n", "000A"), ("\r\n", "000D"), ("\r", "000D"))
+  broken.insert(each(0..=broken.size), end)
   row = cells.map(cell => "\"{cell}\"").join(",")
-  expect mistake_in("A,founder\n{row}\nC,founder")
-    == "2: a cell has a tab, a line break or another control character"
+  expect mistake_in("A,founder\n{row}\nC,founder") == control_mistake(2, code)
 }
 
 test "only the first row that isn't blank can be a header" {
