@@ -5,12 +5,7 @@ part of records
 spec fn is_well_formed(cells: [Text]) -> Bool {
   if cells.size < 2 or Name(cells[0]) == unknown_parent { return false }
   origin = cells[1].lower_ascii()
-  (every at, cell in cells {
-    every c in cell.chars {
-      not c.is_unsafe_to_print()
-        or (at != 1 and at != 4 and c is '\u{200e}' | '\u{200f}' | '\u{61c}')
-    }
-  })
+  (every at, cell in cells { has_allowed_characters(at, cell) })
     and (every at, cell in cells {
       at == 1 or at == 4 or (at == 3 and origin == "selfing") or not Name(cell).is_empty()
     })
@@ -22,6 +17,12 @@ spec fn is_well_formed(cells: [Text]) -> Bool {
         and is_count(cells[4])
       else => false
     }
+}
+
+spec fn has_allowed_characters(at: Int, cell: Str) -> Bool {
+  every c in cell.chars {
+    not c.is_unsafe_to_print() or (at != 1 and at != 4 and c is '\u{200e}' | '\u{200f}' | '\u{61c}')
+  }
 }
 
 spec fn is_count(cell: [u8]) -> Bool {

@@ -175,18 +175,26 @@ fn read_row(line: Int, cells: [Text]) -> Row {
 }
 
 fn check_characters(line: Int, cells: [Text]) {
+  claim succeeds == every column, cell in cells { has_allowed_characters(column, cell) }
+  claim if fails Mistake(mistake) { mistake.line == line }
+
   for column, cell in cells {
-    is_name = column is 0 | 2 | 3
-    for c in cell.chars {
-      if c.is_unsafe_to_print() and not (is_name and is_direction_mark(c)) {
-        code = Int(c).hex(4).upper_ascii()
-        fail Mistake {
-          line,
-          message: "a cell has a tab, a line break or another control character (U+{code})",
-        }
+    if refused_character(column, cell) is some(c) {
+      code = Int(c).hex(4).upper_ascii()
+      fail Mistake {
+        line,
+        message: "a cell has a tab, a line break or another control character (U+{code})",
       }
     }
   }
+}
+
+fn refused_character(column: Int, cell: Str) -> Char? {
+  claim (result is none) == has_allowed_characters(column, cell)
+
+  is_name = column != 1 and column != count_column
+  cell.char_list()
+    .first_where(c => c.is_unsafe_to_print() and not (is_name and is_direction_mark(c)))
 }
 
 // A Name leaves these out, as it does other invisible characters.
