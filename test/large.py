@@ -3,6 +3,7 @@
 # and on drawn ones that are compared with a full table.
 import os
 import random
+import resource
 import subprocess
 import sys
 from fractions import Fraction
@@ -16,6 +17,14 @@ def run(rows, command, *plants):
         file.write("\n".join(rows))
     arguments = [os.environ["PROGRAM"], command, "plants.csv", *plants]
     return subprocess.run(arguments, capture_output=True, text=True, timeout=30)
+
+
+# Also returns the seconds of processor time that the run took.
+def timed(rows, *arguments):
+    before = resource.getrusage(resource.RUSAGE_CHILDREN)
+    result = run(rows, *arguments)
+    after = resource.getrusage(resource.RUSAGE_CHILDREN)
+    return result, after.ru_utime + after.ru_stime - before.ru_utime - before.ru_stime
 
 
 def expect_output(name, result, expected):
@@ -106,6 +115,60 @@ def deep_counts():
     rows = ["p0,pure", "elite,pure"] + [f"{row},elite,100" for row in line_of("backcross", n)]
     expected = f"{Fraction(1, 2 ** (100 * n))}\n"
     expect_output("backcrossed by counts", run(rows, "kinship", "p0", f"p{n}"), expected)
+
+
+# Both files have the same answers about these plants, and should cost about the same.
+def expect_like_twin(name, rows, twin, plant, others):
+    for question in ["inbreeding", plant, *others], ["kinship", plant, others[0]], ["mates", plant, *others]:
+        expected, twin_seconds = timed(twin, *question)
+        result, seconds = timed(rows, *question)
+        assert expected.returncode == 0, f"{name}: {expected.stderr[:200]}"
+        expect_output(f"{name}, {question[0]}", result, expected.stdout)
+        assert seconds < 4 * twin_seconds + 1, f"{name}, {question[0]}: {seconds} s, against {twin_seconds} s"
+
+
+def one_line_outlasts_another():
+    n = 16_000
+    twin = ["p0,founder", "b0,founder"] + line_of("selfing", n)
+    twin += [f"b{i},cross,b{i - 1},p{i}" for i in range(1, n + 1)]
+    rows = twin + line_of("selfing", 2 * n)[n:]
+    expect_like_twin("a longer line", rows, twin, f"b{n}", [f"p{n - i}" for i in range(12)])
+
+
+def one_sibling_line_outlasts_another():
+    n = 16_000
+
+    def siblings(line, generations):
+        return [f"{line}{i}{sex},cross,{line}{i - 1}f,{line}{i - 1}m" for i in generations for sex in "fm"]
+
+    twin = ["f,founder", "m,founder"] + [f"{line}0{sex},cross,f,m" for line in "ab" for sex in "fm"]
+    twin += siblings("a", range(1, n + 1)) + siblings("b", range(1, n + 1))
+    twin += [f"h{i},cross,a{i}f,b{i}m" for i in range(n + 1)]
+    rows = twin + siblings("a", range(n + 1, 2 * n + 1))
+    expect_like_twin("a longer sibling line", rows, twin, f"h{n}", [f"h{i}" for i in range(0, n, 8)])
+
+
+def lines_at_different_paces():
+    n = 8_000
+    shared = ["p0,founder", "b0,founder"] + [f"{row},,5" for row in line_of("selfing", n)]
+    rows = shared + [f"b{i},cross,b{i - 1},p{i}" for i in range(1, n + 1)]
+    twin = shared + [f"b{i},cross,c{i}-3,p{i}" for i in range(1, n + 1)]
+    twin += [f"c{i}-0,clone,b{i - 1}" for i in range(1, n + 1)]
+    twin += [f"c{i}-{k},clone,c{i}-{k - 1}" for i in range(1, n + 1) for k in (1, 2, 3)]
+    expect_like_twin("different paces", rows, twin, f"b{n}", [f"p{n - i}" for i in range(12)])
+
+
+def long_count_after_two_pools():
+    draw = random.Random(1)
+    twin = [f"f{i},founder" for i in range(100)]
+    for g in range(300):
+        for pool in "ab":
+            for i in range(100):
+                x, y = (f"{pool}{g - 1}_{k}" if g else f"f{k}" for k in draw.sample(range(100), 2))
+                twin.append(f"{pool}{g}_{i},cross,{x},{y}")
+        twin += [f"h{g}_{i},cross,a{g}_{i},b{g}_{i}" for i in range(100)]
+    crosses = [f"h{g}_{i}" for g in range(299) for i in range(10)]
+    expect_like_twin("two pools", twin + ["Z,selfing,a299_0,,100"], twin, "h299_0", crosses[::-1])
 
 
 # Ranks every plant for the last line. `shared` is the kinship of the parents of `lines`, so those
@@ -210,6 +273,10 @@ new_founder_in_each_generation()
 two_lines_that_share_their_founders()
 many_selfed_lines()
 deep_counts()
+one_line_outlasts_another()
+one_sibling_line_outlasts_another()
+lines_at_different_paces()
+long_count_after_two_pools()
 breeding_programme()
 drawn_pedigrees()
 long_loop()
