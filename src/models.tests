@@ -1,6 +1,6 @@
 // Drawn pedigrees, and slow models of their answers, which several files of tests share.
 import random
-import ./pedigree { Origin }
+import ./pedigree { Origin, Plant }
 
 // ## A model that takes the spec at its word
 // It doesn't use the recurrence. It labels the founders' gene copies, passes them down in every
@@ -82,6 +82,23 @@ pub fn counted_inbreeding(outcomes: [List<[Int; 2]>], plant: Int) -> Text {
 pub fn counted_kinship(outcomes: [List<[Int; 2]>], a: Int, b: Int) -> Text {
   hits = outcomes.sum(genes => genes[a].sum(gene => genes[b].count(other => other == gene)))
   chance(hits, 4 * outcomes.size)
+}
+
+// Renumbers the plants, so that `plant` becomes `number[plant]`.
+pub fn renumbered(origins: [Origin], number: [Plant]) -> List<Origin> {
+  var moved = List<Origin>.filled(origins.size, :founder)
+  for plant, origin in origins {
+    moved[number[plant]] = match origin {
+      :founder => :founder
+      :pure => :pure
+      :cross(a, b) => :cross(number[a], number[b])
+      :selfing(a) => :selfing(number[a])
+      :doubled(a) => :doubled(number[a])
+      :clone(a) => :clone(number[a])
+    }
+  }
+
+  moved
 }
 
 // ## Larger pedigrees

@@ -60,23 +60,6 @@ test "only the wanted numbers are left in the table" {
   expect known.rows.map(row => row.partners) == [[], [1], [], [], [4]]
 }
 
-// Renumbers the plants, so that `plant` becomes `number[plant]`.
-fn renumbered(origins: [Origin], number: [Plant]) -> List<Origin> {
-  var moved = List<Origin>.filled(origins.size, :founder)
-  for plant, origin in origins {
-    moved[number[plant]] = match origin {
-      :founder => :founder
-      :pure => :pure
-      :cross(a, b) => :cross(number[a], number[b])
-      :selfing(a) => :selfing(number[a])
-      :doubled(a) => :doubled(number[a])
-      :clone(a) => :clone(number[a])
-    }
-  }
-
-  moved
-}
-
 test "every answer matches the model, in whatever order the plants are listed" (
   events: List<Event>,
   seed: u64,
@@ -86,7 +69,7 @@ test "every answer matches the model, in whatever order the plants are listed" (
   var number: List<Plant> = List.filled_by(origins.size, plant => Plant(plant))
   var rng = random.new(seed)
   rng.shuffle(edit number)
-  tree = Pedigree(renumbered(origins, number))
+  tree = Pedigree(models.renumbered(origins, number))
 
   for a, value in inbreeding(tree, number) {
     expect value.text() == models.counted_inbreeding(outcomes, a)
