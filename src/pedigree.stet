@@ -1,5 +1,6 @@
 // Who came from whom. A Pedigree can't hold a plant that's its own ancestor.
-import graph
+import ./ancestry { Ancestry }
+import ./schedule
 import ./spans { Span }
 
 // A plant's position in its pedigree's list of origins.
@@ -86,35 +87,16 @@ pub fn Pedigree.new(take origins: List<Origin>) -> Pedigree {
   claim if succeeds { result.origins == old origins }
   claim if fails Loop(found) { is_loop(old origins, found.plants) }
 
-  ancestry = graph.Graph.of(origins, (edges, origin) => {
-    for source in origin.sources() { edges.add(source) }
-  })
-
-  sorted = ancestry.reverse_toposort() catch cycle {
+  lineage = Ancestry(origins) catch cycle {
     plants: List<Plant> = cycle.nodes.map(node => Plant(node))
     if not is_loop(origins, plants) { panic("a cycle in the graph is a loop of ancestry") }
     fail Loop { plants }
   }
 
-  order = as_late_as_possible(origins, sorted.map(node => Plant(node)))
+  order = schedule.narrow_order(lineage)
   var rank = List<Size>.filled(order.size, 0)
   for place, plant in order { rank[plant] = place }
-  Pedigree { origins, order, rank, spans: spans.find(origins, ancestry, order) }
-}
-
-// Reorders plants by how many generations descend from each. Any order with sources first gives the
-// same answers, but kinship is traced back from the later plant. So a founder that's brought into
-// an old line has to come late, or the whole line would be traced to find that the two are
-// unrelated.
-fn as_late_as_possible(origins: [Origin], sources_first: [Plant]) -> List<Plant> {
-  var generations_below = List.filled(origins.size, 0)
-  for plant in reverse sources_first {
-    for source in origins[plant].sources() {
-      generations_below[source] = max(generations_below[source], generations_below[plant] + 1)
-    }
-  }
-
-  sources_first.sorted_by(plant => -generations_below[plant])
+  Pedigree { origins, order, rank, spans: spans.find(origins, lineage) }
 }
 
 // No plant in a Pedigree is its own ancestor, since ranks can't fall all the way around a loop.
