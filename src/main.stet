@@ -44,11 +44,13 @@ fn label(file: cli.FileOrDash) -> Str {
   if file.file() is none { "standard input" } else { file.text() }
 }
 
-fn load(file: cli.FileOrDash) -> Records {
+fn load(file: cli.FileOrDash, focus: [Name]) -> Records {
   claim succeeds == (records.parse returned _)
   claim if succeeds {
     any io.Reader.read_all(_, _) returned bytes {
-      any records.parse(text) returned listed { text.bytes == bytes and identical(listed, result) }
+      any records.parse(text, _) returned listed {
+        text.bytes == bytes and identical(listed, result)
+      }
     }
   }
 
@@ -57,7 +59,7 @@ fn load(file: cli.FileOrDash) -> Records {
   }
 
   text = bytes.utf8() else fail Failure.rejected("{label(file)}: the text isn't UTF-8")
-  records.parse(text) catch mistake {
+  records.parse(text, focus) catch mistake {
     fail Failure.rejected("{label(file)}:{mistake.line}: {mistake.message}")
   }
 }
@@ -137,7 +139,7 @@ fn run(command: Command) {
   claim print_kinship.calls.size + print_inbreeding.calls.size + print_mates.calls.size <= 1
 
   // It's the question that was asked, about the file that was named.
-  claim before load(file) {
+  claim before load(file, _) {
     match command {
       :kinship(named, _, _) | :inbreeding(named, _) | :mates(named, _, _, _) =>
         identical(file, named)
@@ -169,13 +171,13 @@ fn run(command: Command) {
   }
 
   match command {
-    :kinship(file, plant, other) => print_kinship(load(file), plant, other)
+    :kinship(file, plant, other) => print_kinship(load(file, [plant, other]), plant, other)
     :inbreeding(file, plants) => {
-      listed = load(file)
+      listed = load(file, plants)
       print_inbreeding(listed, if plants.is_empty() { listed.plants.keys() } else { plants })
     }
     :mates(file, plant, candidates, options) => {
-      listed = load(file)
+      listed = load(file, [plant])
       names = if candidates.is_empty() { listed.plants.keys() } else { candidates }
       print_mates(listed, plant, names, options.top)
     }

@@ -81,9 +81,12 @@ pub fn is_loop(origins: [Origin], plants: [Plant]) -> Bool {
     and origins[plants[plants.size - 1]].comes_from(plants[0])
 }
 
-// Fails with a Loop if a plant is its own ancestor. The origins may be in any order.
-pub fn Pedigree.new(take origins: List<Origin>) -> Pedigree {
+// Fails with a Loop if a plant is its own ancestor. The origins may be in any order. Any plant can
+// be asked about, but the order is chosen to be quick for those in `focus`, or for all if it's
+// empty.
+pub fn Pedigree.new(take origins: List<Origin>, focus: [Plant] = []) -> Pedigree {
   require origins.all(origin => origin.sources().all(source => source < origins.size))
+  require focus.all(plant => plant < origins.size)
   claim if succeeds { result.origins == old origins }
   claim if fails Loop(found) { is_loop(old origins, found.plants) }
 
@@ -93,7 +96,14 @@ pub fn Pedigree.new(take origins: List<Origin>) -> Pedigree {
     fail Loop { plants }
   }
 
-  order = schedule.narrow_order(lineage)
+  needed = if focus.is_empty() {
+    List.filled(origins.size, true)
+  } else {
+    // allow(slow-guard): it is one pass over the focus, once for each pedigree.
+    lineage.sources.reached(focus.map(plant => Int(plant)))
+  }
+
+  order = schedule.narrow_order(lineage, needed)
   var rank = List<Size>.filled(order.size, 0)
   for place, plant in order { rank[plant] = place }
   Pedigree { origins, order, rank, spans: spans.find(origins, lineage) }

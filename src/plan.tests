@@ -93,13 +93,28 @@ fn most_in_use(origins: [Origin]) -> Int {
   most
 }
 
+// Plans for the inbreeding of the first `asked` plants, once they've all been shuffled.
+fn pairs_planned(edit rng: random.Rng, origins: [Origin], asked: Size) -> Int {
+  var number: List<Plant> = List.filled_by(origins.size, plant => Plant(plant))
+  rng.shuffle(edit number)
+  tree = Pedigree(models.renumbered(origins, number), number[..asked])
+  rows = rows_for(tree, number[..asked].map(plant => Pair.of(tree, plant, plant)))
+  rows.sum(row => row.partners.size)
+}
+
 test "the work on a narrow pedigree is in proportion to its size, however it's listed" (seed: u64) {
   var rng = random.new(seed)
   origins = narrow(edit rng, 2_000)
-  var number: List<Plant> = List.filled_by(origins.size, plant => Plant(plant))
-  rng.shuffle(edit number)
-  tree = Pedigree(models.renumbered(origins, number))
+  limit = 2 * origins.size * (most_in_use(origins) + 1)
+  expect pairs_planned(edit rng, origins, origins.size) <= limit
+}
 
-  rows = rows_for(tree, number.map(plant => Pair.of(tree, plant, plant)))
-  expect rows.sum(row => row.partners.size) <= 2 * origins.size * (most_in_use(origins) + 1)
+test "a narrow pedigree stays cheap to ask about, whatever else is bred from it" (seed: u64) {
+  var rng = random.new(seed)
+  var origins = narrow(edit rng, 2_000)
+  asked = origins.size
+  limit = 2 * asked * (most_in_use(origins) + 1)
+  tester = if rng.chance(0.5) { some(asked - 1) } else { none }
+  for plant in 0..asked { origins.push(:cross(plant, tester else rng.below(asked))) }
+  expect pairs_planned(edit rng, origins, asked) <= limit
 }

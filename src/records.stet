@@ -39,7 +39,8 @@ type Count = Int where 1 <= it <= max_count
 type Row { line: Int, spelling: Text, name: Name, kind: Kind, parents: List<Name>, count: Count }
   where parents.size == kind.parent_count, name != unknown_parent, count == 1 or kind.has_count
 
-pub fn parse(text: Str) -> Records {
+// `focus` changes no answer. It names the plants whose ancestors will be traced, if not all will.
+pub fn parse(text: Str, focus: [Name] = []) -> Records {
   claim if read_rows(text) returns rows {
     fails == has_mistake(rows) and if succeeds { result.is_faithful_to(rows) }
   }
@@ -50,10 +51,10 @@ pub fn parse(text: Str) -> Records {
 
   claim if read_rows(text) fails _ { fails }
 
-  assemble(read_rows(text))
+  assemble(read_rows(text), focus)
 }
 
-fn assemble(rows: [Row]) -> Records {
+fn assemble(rows: [Row], focus: [Name]) -> Records {
   claim if succeeds { result.is_faithful_to(rows) }
   claim fails == has_mistake(rows)
   claim if fails Mistake(mistake) { is_true_of(rows, mistake) }
@@ -61,7 +62,7 @@ fn assemble(rows: [Row]) -> Records {
   plants = number_plants(rows)
   origins = find_origins(rows, plants)
   spec given = origins
-  tree = Pedigree(origins) catch found {
+  tree = Pedigree(origins, focus.filter_map(name => plants.get(name))) catch found {
     proof loop_is_in_rows(rows, given, found.plants)
     fail loop_mistake(rows, listed_only(rows, found.plants))
   }

@@ -10,17 +10,23 @@ import graph { Graph }
 import ./ancestry { Ancestry }
 import ./pedigree { Plant }
 
-// Lists the plants with each after its sources.
-pub fn narrow_order(ancestry: Ancestry) -> List<Plant> {
-  var schedule = Schedule(ancestry)
+// Lists the plants with each after its sources. No pairs are worked out for those that aren't
+// `needed`, so they come last, and have no say in the order. A needed plant's sources are needed.
+pub fn narrow_order(ancestry: Ancestry, needed: [Bool]) -> List<Plant> {
+  var schedule = Schedule(ancestry, needed)
   for plant in ancestry.deepest_first {
-    while not schedule.is_placed[plant] {
+    while needed[plant] and not schedule.is_placed[plant] {
       schedule.step_toward(plant)
       schedule.take_turns()
     }
   }
 
-  schedule.order
+  var order = take schedule.order
+  for plant in reverse ancestry.deepest_first {
+    if not needed[plant] { order.push(plant) }
+  }
+
+  order
 }
 
 type Schedule {
@@ -42,12 +48,12 @@ type Turn { round: Int, booked_at: Int, plant: Plant }
 
 Turn is Ordered
 
-fn Schedule.new(ancestry: Ancestry) -> Schedule {
+fn Schedule.new(ancestry: Ancestry, needed: [Bool]) -> Schedule {
   size = ancestry.deepest_first.size
   var lines = List<List<Plant>>(), line_of = List<Size>.filled(size, 0)
   var has_line = List.filled(size, false)
   for last in ancestry.deepest_first {
-    if has_line[last] { continue }
+    if has_line[last] or not needed[last] { continue }
     var line = List<Plant>(), plant: Plant = last
     loop {
       line.push(plant)
@@ -60,7 +66,7 @@ fn Schedule.new(ancestry: Ancestry) -> Schedule {
     lines.push(line)
   }
 
-  offspring = offspring_by_depth(ancestry)
+  offspring = needed_offspring(ancestry, needed)
   Schedule {
     sources: ancestry.sources,
     offspring,
@@ -74,8 +80,8 @@ fn Schedule.new(ancestry: Ancestry) -> Schedule {
 
 // Lists each plant's deepest offspring first. Of two that are as deep, the one with more
 // generations below it goes first, since it's likely to be needed sooner.
-fn offspring_by_depth(ancestry: Ancestry) -> Graph {
-  offspring = ancestry.sources.reversed()
+fn needed_offspring(ancestry: Ancestry, needed: [Bool]) -> Graph {
+  offspring = ancestry.sources.filter_edges((child, _) => needed[child]).reversed()
   var below = List.filled(ancestry.depth.size, 0)
   for plant in ancestry.deepest_first {
     for child in offspring.successors(plant) { below[plant] = max(below[plant], below[child] + 1) }

@@ -134,6 +134,10 @@ def one_line_outlasts_another():
     rows = twin + line_of("selfing", 2 * n)[n:]
     expect_like_twin("a longer line", rows, twin, f"b{n}", [f"p{n - i}" for i in range(12)])
 
+    # The file as a whole is now wide, but not the part that's asked about.
+    rows = twin + [f"t{i},cross,p{i},p{n}" for i in range(n)]
+    expect_like_twin("late test crosses", rows, twin, f"b{n}", [f"p{n - i}" for i in range(12)])
+
 
 def one_sibling_line_outlasts_another():
     n = 16_000
