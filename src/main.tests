@@ -290,6 +290,16 @@ test "a candidate counts once, and the plant itself never does" with scenarios {
   })
 }
 
+test "a few mates are ranked across lines that go at different paces" with scenarios {
+  input =
+    "a0,founder\nb0,founder\na1,selfing,a0,,5\nb1,cross,b0,a1\na2,selfing,a1,,5\nb2,cross,b1,a2\n"
+      + "a3,selfing,a2,,5\nb3,cross,b2,a3\nZ,selfing,a3,,100\n"
+  with_tool(() => {
+    expect run_command("mates - b3 a3 b3 Z b0 a0 a3 --top 3", input)
+      == printed("b0\t1/16\na0\t7/16\nZ\t114415/131072\n")
+  })
+}
+
 test "ten mates are printed if no number is given" with scenarios {
   rows = List.filled_by(12, n => "G{n + 1},cross,G{n},?\n")
   with_tool(() => {

@@ -117,6 +117,15 @@ def deep_counts():
     expect_output("backcrossed by counts", run(rows, "kinship", "p0", f"p{n}"), expected)
 
 
+def one_mate_in_a_deep_line():
+    n = 4_000
+    rows = ["p0,founder"] + [f"{row},,100" for row in line_of("selfing", n)]
+    _, kinship_seconds = timed(rows, "kinship", f"p{n}", "p0")
+    result, seconds = timed(rows, "mates", f"p{n}", "p0")
+    expect_output("one mate", result, "p0\t1/2\n")
+    assert seconds < 2 * kinship_seconds + 1, f"one mate: {seconds} s, against {kinship_seconds} s"
+
+
 # Both files have the same answers about these plants, and should cost about the same.
 def expect_like_twin(name, rows, twin, plant, others):
     for question in ["inbreeding", plant, *others], ["kinship", plant, others[0]], ["mates", plant, *others]:
@@ -277,6 +286,7 @@ new_founder_in_each_generation()
 two_lines_that_share_their_founders()
 many_selfed_lines()
 deep_counts()
+one_mate_in_a_deep_line()
 one_line_outlasts_another()
 one_sibling_line_outlasts_another()
 lines_at_different_paces()
