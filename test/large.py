@@ -126,6 +126,37 @@ def one_mate_in_a_deep_line():
     assert seconds < 2 * kinship_seconds + 1, f"one mate: {seconds} s, against {kinship_seconds} s"
 
 
+def expect_mates_like_kinships(name, rows, plant, candidates):
+    kinships, kinship_seconds = {}, 0
+    for candidate in sorted(set(candidates) - {plant}):
+        result, seconds = timed(rows, "kinship", plant, candidate)
+        kinships[candidate] = Fraction(result.stdout)
+        kinship_seconds += seconds
+    result, seconds = timed(rows, "mates", plant, *candidates)
+    expect_output(name, result, least_related(kinships))
+    assert seconds < 2 * kinship_seconds + 1, f"{name}: {seconds} s, against {kinship_seconds} s"
+
+
+def few_mates():
+    # In both of these, a plant's kinship with all the others costs far more than a few pairs do.
+    draw, n = random.Random(1), 3_000
+    selfed = ["p0,founder"] + [f"{row},,100" for row in line_of("selfing", n)]
+    wide = [f"p{i},founder" for i in range(n)]
+    for i in range(n, 20 * n):
+        x, y = (n * (i // n - 1) + k for k in draw.sample(range(n), 2))
+        wide.append(f"p{i},cross,p{x},p{y}")
+    for name, rows, plant in ("deep", selfed, n), ("wide", wide, 20 * n - 1):
+        for count in 1, 10:
+            candidates = [f"p{i}" for i in draw.sample(range(30), count)]
+            repeats = [f"p{plant}", candidates[0]]
+            expect_mates_like_kinships(f"{count} mates, {name}", rows, f"p{plant}", candidates + repeats)
+
+    # The candidate's line is crossed with the plant's, at another pace, and has no ancestor of the plant.
+    rows = ["p0,founder", "b0,founder"] + line_of("selfing", 3 * n)
+    rows += [f"c{i},selfing,b{i - 1},,5\nb{i},cross,c{i},p{i}" for i in range(1, 3 * n + 1)]
+    expect_mates_like_kinships("a mate with ancestors of its own", rows, f"p{3 * n}", [f"b{3 * n}"])
+
+
 # Both files have the same answers about these plants, and should cost about the same.
 def expect_like_twin(name, rows, twin, plant, others):
     for question in ["inbreeding", plant, *others], ["kinship", plant, others[0]], ["mates", plant, *others]:
@@ -287,6 +318,7 @@ two_lines_that_share_their_founders()
 many_selfed_lines()
 deep_counts()
 one_mate_in_a_deep_line()
+few_mates()
 one_line_outlasts_another()
 one_sibling_line_outlasts_another()
 lines_at_different_paces()
