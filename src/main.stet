@@ -177,7 +177,7 @@ fn run(command: Command) {
       print_inbreeding(listed, if plants.is_empty() { listed.plants.keys() } else { plants })
     }
     :mates(file, plant, candidates, options) => {
-      listed = load(file, [plant])
+      listed = load(file, mates.focus(plant, candidates))
       names = if candidates.is_empty() { listed.plants.keys() } else { candidates }
       print_mates(listed, plant, names, options.top)
     }

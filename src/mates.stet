@@ -7,7 +7,17 @@ import ./ratio { Ratio }
 import ./records { Records }
 import ./relatedness
 
+// Up to this many candidates are traced one at a time. For more, one pass gives the plant's kinship
+// with every plant, but has to hold all of those numbers at once.
+const max_traced = 10
+
 pub data Mate { name: Name, kinship: Fraction }
+
+// The plants whose ancestors `least_related` traces.
+pub fn focus(plant: Name, candidates: [Name]) -> List<Name> {
+  others = others_by_name(plant, candidates)
+  if others.size <= max_traced { others + [plant] } else { [plant] }
+}
 
 // Returns the `top` candidates that have the lowest kinship with `plant`, lowest first. Ties go by
 // name, so that the order of the file's rows doesn't decide who's listed.
@@ -51,9 +61,9 @@ pub fn least_related(listed: Records, plant: Name, candidates: [Name], top: Size
     }
   }
 
-  kinships = relatedness.kinship_with_all(listed.tree, listed.plants[plant])
   var ranked =
     others_by_name(plant, candidates).map(name => Candidate { name, plant: listed.plants[name] })
+  kinships = find_kinships(listed, listed.plants[plant], ranked)
   sort_by_kinship(edit ranked, kinships)
   prove every later in 0..ranked.size {
     every earlier in 0..later {
@@ -78,6 +88,24 @@ fn others_by_name(plant: Name, candidates: [Name]) -> List<Name> {
   names.sort()
   names.dedup()
   names
+}
+
+// Returns a list that has `plant`'s kinship with each candidate, at that candidate's number.
+fn find_kinships(listed: Records, plant: Plant, candidates: [Candidate]) -> List<Fraction> {
+  proved require plant < listed.spellings.size <= listed.tree.origins.size
+  proved require every each in candidates { each.plant < listed.spellings.size }
+  claim result.size >= listed.spellings.size
+  claim every each in candidates {
+    result[each.plant].value().equals(genetics.kinship(listed.tree, plant, each.plant))
+  }
+
+  if candidates.size > max_traced { return relatedness.kinship_with_all(listed.tree, plant) }
+  var kinships = List.filled(listed.spellings.size, Fraction.whole(0))
+  for each in candidates {
+    kinships[each.plant] = relatedness.kinship(listed.tree, plant, each.plant)
+  }
+
+  kinships
 }
 
 // The sort is stable, so candidates that tie stay in order of name.
