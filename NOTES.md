@@ -18,8 +18,10 @@
 5. A mistake in my file, such as a misspelled parent or a plant that's listed twice, is reported. It
    never turns into a wrong number.
 6. The order of my file's lines doesn't change any answer.
-7. A deep pedigree doesn't hang or crash the command. That's about depth: one with thousands of
-   plants in use at once may be slow, and isn't refused.
+7. A deep pedigree with few plants in use at once doesn't hang or crash the command, within the
+   limits that README.md gives. For `mates`, that's with up to ten candidates named. With more, or
+   none named, twice the depth may take four times the memory. A pedigree with thousands of plants in
+   use at once may be slow, and isn't refused.
 8. A row with a count gives every plant in my file exactly the numbers that it would have if I wrote
    out each of those generations in a row of its own.
 9. A pure line or a doubled haploid has an inbreeding of exactly 1, and so does every plant that
@@ -47,6 +49,7 @@
 - Every inbreeding in a programme of 100,000 lines, each selfed five generations in one row, with a
   few dozen parents in each of 15 cycles, takes seconds.
 - Finding a plant's ten best mates in that programme takes seconds too.
+- PLANT itself and a candidate that's named again don't count toward the ten of rule 7.
 - Mates that tie are ordered by the Unicode code points of their names, so `L10` is before `L2`, and
   `Z` before `a`. Neither the order that I name them in nor which spelling of a name I use matters.
 - The N of `--top` may have a plus sign or leading zeros. If `--top` is given twice, the last counts.

@@ -90,18 +90,28 @@ or two with each generation. A plant is in use from its first offspring to its l
 with only two plants in each generation is still wide if it comes back to thousands of old ones.
 Each generation within a count costs about as much as a plant with a row of its own.
 
+The command chooses its own order of work, to keep few of the asked plants' ancestors in use. So it
+doesn't matter how the rows are listed, or whether one line outlasts another or goes at another pace.
+That choice is a heuristic, and **one narrow shape is known to remain slow:** long side lines, with
+two or more plants in each generation, that branch off all along a line and are crossed together at
+their ends. They could be taken one at a time, but many are worked on at once.
+
 | Pedigree | Question | Time | Memory |
 |-|-|-|-|
 | 100,000 generations of selfing | the last one's inbreeding | 0.2 s | 40 MB |
 | 40,000 generations of selfing | every inbreeding | 8 s | 220 MB |
-| 100,000 lines, each selfed 5 generations in one row, with 48 parents in each of 15 cycles | every inbreeding | 0.5 s | 180 MB |
-| the same, selfed 100 generations | every inbreeding | 7 s | 2.2 GB |
-| 1,000 generations of 100 random crosses | every inbreeding | 2 s | 370 MB |
-| 30 generations of 1,000 random crosses | every inbreeding | 8 s | 320 MB |
-| 30 generations of 10,000 crosses, among 200 parents each | every inbreeding | 0.6 s | 180 MB |
+| 100,000 lines, each selfed 5 generations in one row, with 48 parents in each of 15 cycles | every inbreeding | 0.7 s | 180 MB |
+| the same, selfed 100 generations | every inbreeding | 5 s | 2.2 GB |
+| a line that's selfed 40,000 generations, and crossed into another in every fifth | the other's last inbreeding | 0.1 s | 20 MB |
+| two pools of 100, test-crossed for 300 generations, with one plant then selfed 100 more | every inbreeding | 2 s | 100 MB |
+| 300 side lines as above, each of 300 generations of full siblings | every inbreeding | 5 s | 330 MB |
+| the same, each of 600 generations | every inbreeding | 27 s | 1.2 GB |
+| 1,000 generations of 100 random crosses | every inbreeding | 2 s | 90 MB |
+| 30 generations of 1,000 random crosses | every inbreeding | 7 s | 180 MB |
+| 30 generations of 10,000 crosses, among 200 parents each | every inbreeding | 0.7 s | 150 MB |
 | 10 generations of 10,000 random crosses | one inbreeding | 0.1 s | 50 MB |
-| the same | every inbreeding | 2 min | 3.1 GB |
-| two lines that take in the same 100,000 founders, in opposite orders | every inbreeding | 0.3 s | 120 MB |
+| the same | every inbreeding | 2 min | 2.3 GB |
+| two lines that take in the same 100,000 founders, in opposite orders | every inbreeding | 0.4 s | 130 MB |
 | the same, with 8,000 founders | the kinship of the lines' ends | 2 s | 260 MB |
 | the same, with 32,000 founders in a random order | every inbreeding | 10 s | 1.4 GB |
 | the same, with 8,000 half siblings in place of founders | every inbreeding | 19 s | 2.6 GB |
@@ -110,10 +120,12 @@ The last three take about four times the memory, and at least four times as long
 as does printing every generation of a selfed line. Doubling the parents in each generation does
 about the same. The command sets no limit, so a large enough pedigree runs out of memory.
 
-`mates` works out the inbreeding of PLANT's ancestors in that way, and then its kinship with every
-plant in a few steps for each, however few candidates are named. It holds all of those numbers at
-once, so a line that's twice as deep can take four times the memory. For one pair in a very deep
-line, `kinship` is far cheaper.
+With up to ten candidates, `mates` costs about what running `kinship` for each in turn would.
+
+With more, or with none named, it works out the inbreeding of PLANT's ancestors, and then its kinship
+with every plant in a few steps for each. It holds all of those numbers at once, so a line that's
+twice as deep can take four times the memory, and 400,000 generations of selfing take over 4 GB. But
+where one `kinship` takes seconds, as among random crosses, this way is quicker than naming ten.
 
 | Pedigree, asked for the ten best mates of its last plant | Time | Memory |
 |-|-|-|
@@ -148,9 +160,9 @@ Answers:
 - `mates` lists the first N candidates in order of kinship and then of name, or all of them if there
   are fewer. So none that's left out is less related than one that's listed. It lists none twice,
   and never the plant itself. Each fraction is the one that `kinship` gives for that pair.
-- Once a pedigree is accepted, working out its fractions and ranking them always ends, and doesn't
-  crash. Nothing is proved about how much time or memory that takes, or that `mates` won't run out
-  of stack.
+- Once a pedigree is accepted and put in order, working out its fractions and ranking them always
+  ends, and doesn't crash. Nothing is proved about how much time or memory that takes, or that
+  `mates` won't run out of stack.
 - The order of the rows doesn't change a kinship or an inbreeding, and nor does adding rows for
   other plants, if the file is still valid.
 - By the recurrence, kinship is the same in both directions, a clone has its source's kinship with
@@ -166,14 +178,17 @@ parents, that pairs which are skipped as unrelated have no founder in common, an
 was found is real. If a check failed, the command would crash, and not give a wrong answer.
 
 Only tested:
-- That those checks always pass, and that reading a file and printing an answer don't crash.
+- That those checks always pass, that choosing the order of work ends, and that neither it, reading a
+  file nor printing an answer crashes.
 - That the recurrence gives the chance of shared descent. Small pedigrees, with every kind of row,
   are compared with a count over every way that their genes could be inherited.
 - Opening the right file, splitting it into cells, counting its lines, and skipping spaces, blank
-  rows and the header. Drawn pedigrees are written as shuffled files, with and without mistakes, and
-  run through each command.
+  rows and the header, and which headers are refused. Drawn pedigrees are written as shuffled files,
+  with and without mistakes, and run through each command.
 - Which spellings are the same name. The proofs take that from [src/name.stet](src/name.stet).
 - The command line, with N's range and default, which exit code a refusal has, the wording of the
   other messages, and that a message reaches standard error.
 - Speed. [test/large.py](test/large.py) runs pedigrees of up to 100,000 generations and a programme
-  of 100,000 lines under a time limit, and drawn ones of 600 plants. Memory is only measured by hand.
+  of 100,000 lines under a time limit, and drawn ones of 600 plants. It times uneven lines against
+  even ones, and a few mates against their kinships. [src/plan.tests](src/plan.tests) counts the
+  pairs that drawn narrow pedigrees need. Memory is only measured by hand.
