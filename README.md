@@ -57,11 +57,6 @@ It's CSV in UTF-8, as a spreadsheet exports it, with a row for each plant, in an
   printed beside the spelling in its plant's own row.
 - The direction marks U+200E, U+200F and U+061C count as invisible in a name. Control characters, and
   those that override, embed or isolate a direction, are refused by their code, such as `U+202E`.
-- The first row may be a header, which is known by `origin` in its second column.
-- A header is refused if a row seems to have run into it: if any title but the first is just an
-  origin, such as `Founder`, or if any title has both a comma and a line break.
-- **Titles never reorder the columns.** Cells are always read as in the table above. A header whose
-  third title begins with `recurrent`, in any case, is refused, since that parent goes in the fourth.
 - **A file that's cut short in its last row may go unnoticed,** since that row needs no line end.
   `X,selfing,A,,5` is still a row without its `5`, and gives another number.
 
@@ -81,6 +76,16 @@ A plant that's its own ancestor is rejected, with the loop:
 
 The exit code is 1 for a mistake in the pedigree or a name that isn't in it, 2 for a wrong command
 line or a file that can't be read, and 101 if the answers couldn't be written.
+
+### Headers
+- The first row may be a header, which is known by `origin` in its second column.
+- A header is refused if a row seems to have run into it: if any title but the first is just an
+  origin, such as `Founder`, or if any title has both a comma and a line break.
+- **A row that has run into the header may still pass for titles** if it has a second mistake, such
+  as the misspelled origin in `plant,origin,parent 1,parent 2Wild,foundr`. That plant is then left
+  out, with no warning unless another row or the command line names it.
+- **Titles never reorder the columns.** Cells are always read as in the table above. A header whose
+  third title begins with `recurrent`, in any case, is refused, since that parent goes in the fourth.
 
 ## Speed
 Only the pairs of plants that an answer depends on are worked out, once each, and their numbers are
