@@ -69,6 +69,7 @@ test "a failed run prints no answers" with scenarios {
     expect run_command("inbreeding -", input: [0xff])
       == refused(1, "standard input: the text isn't UTF-8")
     expect run_command("inbreeding lost.csv") == refused(2, "lost.csv: no such file or folder")
+    expect run_command("kinship lost.csv A B") == refused(2, "lost.csv: no such file or folder")
     expect run_command("kinship orchard.csv Gala").exit_code == 2
   })
 }
@@ -110,6 +111,37 @@ test "a direction mark in a name is ignored, and an override is refused by its c
       1,
       "standard input:2: a cell has a tab, a line break or another control character (U+202E)",
     )
+  })
+}
+
+test "a repeat in another spelling is reported, though another plant is asked about"
+    with scenarios {
+  input = "S\u{fc}d 1,founder\nX,selfing,?\nSu\u{308}d\u{a0}1,pure\n"
+  with_tool(() => {
+    expect run_command("inbreeding - X", input)
+      == refused(1, "standard input:3: \"S\u{fc}d 1\" is already listed on line 1")
+  })
+}
+
+test "a spreadsheet's export is read, but not one with semicolons" with scenarios {
+  export = "\u{feff}Plant,Origin,Mother,Father,Count\r\n\"Cox, red\",FOUNDER,,,\r\n,,,,\r\n"
+    + " S3 , Selfing , \"Cox, red\" ,,003\r\nBack,cross,S3,\"Cox, red\",\r\n"
+  with_tool(() => {
+    expect run_command("inbreeding -", input: export)
+      == printed("Cox, red\t0\nS3\t7/8\nBack\t1/2\n")
+    scenarios.write_file("p.csv", "plant;origin;parent\nA;founder;\nB;selfing;A\n")
+    expect run_command("inbreeding p.csv")
+      == refused(1, "p.csv:1: expected a plant's name, a comma and its origin")
+    scenarios.write_file("p.csv", "")
+    expect run_command("inbreeding p.csv") == printed("")
+  })
+}
+
+test "a plant that's crossed with itself is as inbred as a cross of its clones" with scenarios {
+  input = "-7,selfing,?\nA,clone,-7\nB,clone,A\nTwins,cross,A,B\nSame,cross,-7,-7\n"
+  with_tool(() => {
+    expect run_command("inbreeding - -- -7 Twins Same", input)
+      == printed("-7\t1/2\nTwins\t3/4\nSame\t3/4\n")
   })
 }
 
@@ -310,6 +342,32 @@ test "ten mates are printed if no number is given" with scenarios {
   })
 }
 
+test "eleven named candidates are ranked, and the ten least related are printed" with scenarios {
+  input = """
+    Elite,pure
+    Donor,pure
+    Wild,founder
+    Other,founder
+    F1,cross,Elite,Donor
+    X,cross,F1,Elite
+    F2,selfing,F1
+    DH,doubled,F1
+    BC2,backcross,F1,Elite,2
+    Back,backcross,F1,Donor,2
+    Cutting,clone,X
+    Child,cross,X,?
+    Open,cross,Donor,?
+    """
+
+  with_tool(() => {
+    expect run_command("mates - X Elite Donor F1 F2 DH BC2 Back Cutting Child Open Wild", input)
+      == printed(
+        "Wild\t0\nOpen\t1/8\nDonor\t1/4\nBack\t5/16\nChild\t3/8\nDH\t1/2\nF1\t1/2\nF2\t1/2\n"
+          + "BC2\t11/16\nCutting\t3/4\n"
+      )
+  })
+}
+
 test "mates are ranked by differences that a float would lose" with scenarios {
   input = """
     Elite,pure
@@ -360,6 +418,13 @@ test "--top takes a whole number from 1 to a million" with scenarios {
       result = run_command("mates - Gala --top {top}", input: relatives)
       expect result.exit_code == 2 and result.stdout == "" and result.stderr.contains("--top")
     }
+  })
+}
+
+test "the last --top counts, and may have a sign and leading zeros" with scenarios {
+  input = "Mine,pure\na,pure\nL2,pure\nZ,pure\nL10,pure\n"
+  with_tool(() => {
+    expect run_command("mates - Mine --top 1 --top +003", input) == printed("L10\t0\nL2\t0\nZ\t0\n")
   })
 }
 

@@ -166,6 +166,17 @@ test "a plant's row never runs on to a second line, wherever the break is" {
   expect mistake_in("A,founder\n{row}\nC,founder") == control_mistake(2, code)
 }
 
+test "a line break that can't end a row is a space at a cell's edge, and is refused within it" {
+  code = each(0xb, 0xc, 0x85, 0x2028, 0x2029)
+  c = Char.of(u32(code)) else panic("it's a character")
+  expect parse("{c}A{c},founder{c}").spellings == ["A"]
+  expect mistake_in("A{c}B,founder") == control_mistake(1, code.hex(4).upper_ascii())
+}
+
+test "a malformed row is reported before a broken quote below it" {
+  expect mistake_in("A,founder,B\n\"B,founder") == "1: a founder has no parents"
+}
+
 test "only the first row that isn't blank can be a header" {
   expect mistake_in("\n,,\nplant,origin\nA,founder") == "accepted"
   expect mistake_in("\"plant\nname\",\"origin\n\"\nA,founder") == "accepted"
