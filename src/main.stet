@@ -7,6 +7,7 @@ import ./name { Name }
 import ./pedigree { Plant }
 import ./records { Records }
 import ./relatedness
+import ./selection { Selection }
 
 // Computes kinship and inbreeding from a plant pedigree, as exact fractions.
 //
@@ -44,7 +45,12 @@ fn label(file: cli.FileOrDash) -> Str {
   if file.file() is none { "standard input" } else { file.text() }
 }
 
-fn load(file: cli.FileOrDash, focus: [Name]) -> Records {
+// A command line that names no plants asks about all of them.
+fn named_or_all(names: [Name]) -> Selection<Name> {
+  if names.is_empty() { :every_plant } else { :only(names) }
+}
+
+fn load(file: cli.FileOrDash, focus: Selection<Name>) -> Records {
   claim succeeds == (records.parse returned _)
   claim if succeeds {
     any io.Reader.read_all(_, _) returned bytes {
@@ -105,21 +111,21 @@ fn print_inbreeding(listed: Records, names: [Name]) {
   }
 }
 
-fn print_mates(listed: Records, plant: Name, candidates: [Name], top: Top) {
+fn print_mates(listed: Records, plant: Name, candidates: [Name], top: Top, method: mates.Method) {
   claim succeeds == (listed.plants.has(plant) and candidates.all(name => listed.plants.has(name)))
   claim never uses Stdout except [Console.print]
   claim if succeeds {
-    Console.print.calls.size == mates.least_related(listed, plant, candidates, top).size
+    Console.print.calls.size == mates.least_related(listed, plant, candidates, top, method).size
   }
 
   claim before Console.print(line) {
-    mate = mates.least_related(listed, plant, candidates, top)[Console.print.calls.size]
+    mate = mates.least_related(listed, plant, candidates, top, method)[Console.print.calls.size]
     line == "{listed.spellings[listed.plants[mate.name]]}\t{mate.kinship.text()}"
   }
 
   _ = find(listed, plant)
   for name in candidates { _ = find(listed, name) }
-  for at, mate in mates.least_related(listed, plant, candidates, top) {
+  for at, mate in mates.least_related(listed, plant, candidates, top, method) {
     invariant Console.print.calls.size == at
 
     Console.print("{listed.spellings[listed.plants[mate.name]]}\t{mate.kinship.text()}")
@@ -161,7 +167,7 @@ fn run(command: Command) {
       and identical(listed, loaded)
   }
 
-  claim before print_mates(listed, asked, names, top) {
+  claim before print_mates(listed, asked, names, top, _) {
     command is :mates(_, plant, candidates, options)
       and asked == plant
       and names == (if candidates.is_empty() { listed.plants.keys() } else { candidates })
@@ -171,15 +177,17 @@ fn run(command: Command) {
   }
 
   match command {
-    :kinship(file, plant, other) => print_kinship(load(file, [plant, other]), plant, other)
+    :kinship(file, plant, other) => print_kinship(load(file, :only([plant, other])), plant, other)
     :inbreeding(file, plants) => {
-      listed = load(file, plants)
-      print_inbreeding(listed, if plants.is_empty() { listed.plants.keys() } else { plants })
+      selected = named_or_all(plants)
+      listed = load(file, selected)
+      print_inbreeding(listed, listed.names_of(selected))
     }
     :mates(file, plant, candidates, options) => {
-      listed = load(file, mates.focus(plant, candidates))
-      names = if candidates.is_empty() { listed.plants.keys() } else { candidates }
-      print_mates(listed, plant, names, options.top)
+      selected = named_or_all(candidates)
+      strategy = mates.choose_strategy(plant, selected)
+      listed = load(file, :only(strategy.traced))
+      print_mates(listed, plant, listed.names_of(selected), options.top, strategy.method)
     }
   }
 }

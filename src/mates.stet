@@ -6,22 +6,41 @@ import ./pedigree { Plant }
 import ./ratio { Ratio }
 import ./records { Records }
 import ./relatedness
+import ./selection { Selection }
 
-// Up to this many candidates are traced one at a time. For more, one pass gives the plant's kinship
-// with every plant, but has to hold all of those numbers at once.
-const max_traced = 10
+const max_one_at_a_time = 10
 
 pub data Mate { name: Name, kinship: Fraction }
 
-// The plants whose ancestors `least_related` traces.
-pub fn focus(plant: Name, candidates: [Name]) -> List<Name> {
-  others = others_by_name(plant, candidates)
-  if others.size <= max_traced { others + [plant] } else { [plant] }
+// The two methods give the same answers, at different costs.
+pub type Method =
+  | one_at_a_time  // Each candidate costs what the `kinship` command would.
+  | all_at_once    // One pass covers every plant, but has to hold all of their numbers.
+
+// `traced` has the plants whose ancestors the method traces, so that the pedigree can be put in an
+// order that suits them.
+pub data Strategy { method: Method, traced: List<Name> }
+
+pub fn choose_strategy(plant: Name, candidates: Selection<Name>) -> Strategy {
+  if candidates is :only(names) {
+    others = others_by_name(plant, names)
+    if others.size <= max_one_at_a_time {
+      return Strategy { method: :one_at_a_time, traced: others + [plant] }
+    }
+  }
+
+  Strategy { method: :all_at_once, traced: [plant] }
 }
 
 // Returns the `top` candidates that have the lowest kinship with `plant`, lowest first. Ties go by
 // name, so that the order of the file's rows doesn't decide who's listed.
-pub fn least_related(listed: Records, plant: Name, candidates: [Name], top: Size) -> List<Mate> {
+pub fn least_related(
+  listed: Records,
+  plant: Name,
+  candidates: [Name],
+  top: Size,
+  method: Method,
+) -> List<Mate> {
   require listed.plants.has(plant), candidates.all(name => listed.plants.has(name))
   claim never panics except ["deep recursion"]
   claim terminates
@@ -63,7 +82,7 @@ pub fn least_related(listed: Records, plant: Name, candidates: [Name], top: Size
 
   var ranked =
     others_by_name(plant, candidates).map(name => Candidate { name, plant: listed.plants[name] })
-  kinships = find_kinships(listed, listed.plants[plant], ranked)
+  kinships = find_kinships(listed, listed.plants[plant], ranked, method)
   sort_by_kinship(edit ranked, kinships)
   prove every later in 0..ranked.size {
     every earlier in 0..later {
@@ -91,7 +110,12 @@ fn others_by_name(plant: Name, candidates: [Name]) -> List<Name> {
 }
 
 // Returns a list that has `plant`'s kinship with each candidate, at that candidate's number.
-fn find_kinships(listed: Records, plant: Plant, candidates: [Candidate]) -> List<Fraction> {
+fn find_kinships(
+  listed: Records,
+  plant: Plant,
+  candidates: [Candidate],
+  method: Method,
+) -> List<Fraction> {
   proved require plant < listed.spellings.size <= listed.tree.origins.size
   proved require every each in candidates { each.plant < listed.spellings.size }
   claim result.size >= listed.spellings.size
@@ -99,7 +123,7 @@ fn find_kinships(listed: Records, plant: Plant, candidates: [Candidate]) -> List
     result[each.plant].value().equals(genetics.kinship(listed.tree, plant, each.plant))
   }
 
-  if candidates.size > max_traced { return relatedness.kinship_with_all(listed.tree, plant) }
+  if method is :all_at_once { return relatedness.kinship_with_all(listed.tree, plant) }
   var kinships = List.filled(listed.spellings.size, Fraction.whole(0))
   for each in candidates {
     kinships[each.plant] = relatedness.kinship(listed.tree, plant, each.plant)

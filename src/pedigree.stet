@@ -1,6 +1,7 @@
 // Who came from whom. A Pedigree can't hold a plant that's its own ancestor.
 import ./ancestry { Ancestry }
 import ./schedule
+import ./selection { Selection }
 import ./spans { Span }
 
 // A plant's position in its pedigree's list of origins.
@@ -82,11 +83,13 @@ pub fn is_loop(origins: [Origin], plants: [Plant]) -> Bool {
 }
 
 // Fails with a Loop if a plant is its own ancestor. The origins may be in any order. Any plant can
-// be asked about, but the order is chosen to be quick for those in `focus`, or for all if it's
-// empty.
-pub fn Pedigree.new(take origins: List<Origin>, focus: [Plant] = []) -> Pedigree {
+// be asked about, but the order is chosen to be quick for those in `focus`.
+pub fn Pedigree.new(
+  take origins: List<Origin>,
+  focus: Selection<Plant> = :every_plant,
+) -> Pedigree {
   require origins.all(origin => origin.sources().all(source => source < origins.size))
-  require focus.all(plant => plant < origins.size)
+  require if focus is :only(plants) { plants.all(plant => plant < origins.size) }
   claim if succeeds { result.origins == old origins }
   claim if fails Loop(found) { is_loop(old origins, found.plants) }
 
@@ -96,11 +99,10 @@ pub fn Pedigree.new(take origins: List<Origin>, focus: [Plant] = []) -> Pedigree
     fail Loop { plants }
   }
 
-  needed = if focus.is_empty() {
-    List.filled(origins.size, true)
-  } else {
+  needed = match focus {
+    :every_plant => List.filled(origins.size, true)
     // allow(slow-guard): it is one pass over the focus, once for each pedigree.
-    lineage.sources.reached(focus.map(plant => Int(plant)))
+    :only(plants) => lineage.sources.reached(plants.map(plant => Int(plant)))
   }
 
   order = schedule.narrow_order(lineage, needed)

@@ -97,7 +97,7 @@ fn most_in_use(origins: [Origin]) -> Int {
 fn pairs_planned(edit rng: random.Rng, origins: [Origin], asked: Size) -> Int {
   var number: List<Plant> = List.filled_by(origins.size, plant => Plant(plant))
   rng.shuffle(edit number)
-  tree = Pedigree(models.renumbered(origins, number), number[..asked])
+  tree = Pedigree(models.renumbered(origins, number), :only(number[..asked]))
   rows = rows_for(tree, number[..asked].map(plant => Pair.of(tree, plant, plant)))
   rows.sum(row => row.partners.size)
 }

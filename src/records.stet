@@ -6,6 +6,7 @@ import csv
 import unicode
 import ./name { Name }
 import ./pedigree { Origin, Pedigree, Plant }
+import ./selection { Selection }
 
 const unknown_parent = Name("?")
 const count_column = 4
@@ -39,8 +40,8 @@ type Count = Int where 1 <= it <= max_count
 type Row { line: Int, spelling: Text, name: Name, kind: Kind, parents: List<Name>, count: Count }
   where parents.size == kind.parent_count, name != unknown_parent, count == 1 or kind.has_count
 
-// `focus` changes no answer. It names the plants whose ancestors will be traced, if not all will.
-pub fn parse(text: Str, focus: [Name] = []) -> Records {
+// `focus` changes no answer. It names the plants whose ancestors will be traced.
+pub fn parse(text: Str, focus: Selection<Name> = :every_plant) -> Records {
   claim if read_rows(text) returns rows {
     fails == has_mistake(rows) and if succeeds { result.is_faithful_to(rows) }
   }
@@ -54,7 +55,14 @@ pub fn parse(text: Str, focus: [Name] = []) -> Records {
   assemble(read_rows(text), focus)
 }
 
-fn assemble(rows: [Row], focus: [Name]) -> Records {
+pub fn Records.names_of(self, selected: Selection<Name>) -> List<Name> {
+  match selected {
+    :every_plant => @plants.keys()
+    :only(names) => names
+  }
+}
+
+fn assemble(rows: [Row], focus: Selection<Name>) -> Records {
   claim if succeeds { result.is_faithful_to(rows) }
   claim fails == has_mistake(rows)
   claim if fails Mistake(mistake) { is_true_of(rows, mistake) }
@@ -62,7 +70,7 @@ fn assemble(rows: [Row], focus: [Name]) -> Records {
   plants = number_plants(rows)
   origins = find_origins(rows, plants)
   spec given = origins
-  tree = Pedigree(origins, focus.filter_map(name => plants.get(name))) catch found {
+  tree = Pedigree(origins, numbers_of(focus, plants)) catch found {
     proof loop_is_in_rows(rows, given, found.plants)
     fail loop_mistake(rows, listed_only(rows, found.plants))
   }
@@ -246,6 +254,14 @@ fn number_plants(rows: [Row]) -> Map<Name, Plant> {
   }
 
   plants
+}
+
+// A name that isn't listed is left out. It's reported once the file itself has been accepted.
+fn numbers_of(selected: Selection<Name>, plants: Map<Name, Plant>) -> Selection<Plant> {
+  match selected {
+    :every_plant => :every_plant
+    :only(names) => :only(names.filter_map(name => plants.get(name)))
+  }
 }
 
 // Returns each row's origin, and after those the origins of the unnamed plants.

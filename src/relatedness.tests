@@ -89,7 +89,7 @@ test "a few questions about a larger pedigree match the full table" (seed: u64, 
   origins = tangled(edit rng, 30)
   expected = full_table(origins)
   plants: List<Plant> = picks.first_items(6).map(pick => Plant(pick) % origins.size)
-  tree = Pedigree(origins, focus: plants)
+  tree = Pedigree(origins, focus: :only(plants))
   for at, value in inbreeding(tree, plants) {
     a = plants[at]
     b = rng.below(origins.size)
