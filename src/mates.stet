@@ -2,7 +2,6 @@
 import ./fraction { Fraction }
 import ./genetics
 import ./name { Name }
-import ./pedigree { Plant }
 import ./ratio { Ratio }
 import ./records { Records }
 import ./relatedness
@@ -80,9 +79,7 @@ pub fn least_related(
     }
   }
 
-  var ranked =
-    others_by_name(plant, candidates).map(name => Candidate { name, plant: listed.plants[name] })
-  kinships = find_kinships(listed, listed.plants[plant], ranked, method)
+  var (ranked, kinships) = find_kinships(listed, plant, others_by_name(plant, candidates), method)
   sort_by_kinship(edit ranked, kinships)
   prove every later in 0..ranked.size {
     every earlier in 0..later {
@@ -91,12 +88,12 @@ pub fn least_related(
   } by {
     (a, b) = (ranked[earlier], ranked[later])
     (with_a, with_b) = (kinship(listed, plant, a.name), kinship(listed, plant, b.name))
-    ratio.order_of_equals(kinships[a.plant].value(), kinships[b.plant].value(), with_a, with_b)
-    ratio.order_of_equals(kinships[b.plant].value(), kinships[a.plant].value(), with_b, with_a)
+    ratio.order_of_equals(kinships[a.slot].value(), kinships[b.slot].value(), with_a, with_b)
+    ratio.order_of_equals(kinships[b.slot].value(), kinships[a.slot].value(), with_b, with_a)
   }
 
   prove every name in candidates { name == plant or ranked.any(each => each.name == name) }
-  ranked.first_items(top).map(each => Mate { name: each.name, kinship: kinships[each.plant] })
+  ranked.first_items(top).map(each => Mate { name: each.name, kinship: kinships[each.slot] })
 }
 
 fn others_by_name(plant: Name, candidates: [Name]) -> List<Name> {
@@ -109,37 +106,46 @@ fn others_by_name(plant: Name, candidates: [Name]) -> List<Name> {
   names
 }
 
-// Returns a list that has `plant`'s kinship with each candidate, at that candidate's number.
+// `slot` is where the candidate's kinship is, in a list that's kept beside it. Copying a deep
+// line's fractions into their candidates would double the memory that they take.
+type Candidate { name: Name, slot: Size }
+
+// Returns a Candidate for each name, and the kinships with `plant` that they point into.
 fn find_kinships(
   listed: Records,
-  plant: Plant,
-  candidates: [Candidate],
+  plant: Name,
+  names: [Name],
   method: Method,
-) -> List<Fraction> {
-  proved require plant < listed.spellings.size <= listed.tree.origins.size
-  proved require every each in candidates { each.plant < listed.spellings.size }
-  claim result.size >= listed.spellings.size
-  claim every each in candidates {
-    result[each.plant].value().equals(genetics.kinship(listed.tree, plant, each.plant))
+) -> (List<Candidate>, List<Fraction>) {
+  proved require listed.plants.has(plant), names.all(name => listed.plants.has(name))
+  claim result.0.size == names.size
+  claim every at, each in result.0 {
+    each.name == names[at]
+      and each.slot < result.1.size
+      and result.1[each.slot].value().equals(kinship(listed, plant, each.name))
   }
 
-  if method is :all_at_once { return relatedness.kinship_with_all(listed.tree, plant) }
-  var kinships = List.filled(listed.spellings.size, Fraction.whole(0))
-  for each in candidates {
-    kinships[each.plant] = relatedness.kinship(listed.tree, plant, each.plant)
+  own = listed.plants[plant]
+  match method {
+    :one_at_a_time => (
+      List.filled_by(names.size, at => Candidate { name: names[at], slot: at }),
+      names.map(name => relatedness.kinship(listed.tree, own, listed.plants[name])),
+    )
+    :all_at_once => (
+      names.map(name => Candidate { name, slot: listed.plants[name] }),
+      relatedness.kinship_with_all(listed.tree, own),
+    )
   }
-
-  kinships
 }
 
 // The sort is stable, so candidates that tie stay in order of name.
 fn sort_by_kinship(edit ranked: List<Candidate>, kinships: [Fraction]) {
   proved require ranked.strictly_sorted((a, b) => a.name < b.name)
-  proved require every each in ranked { each.plant < kinships.size }
+  proved require every each in ranked { each.slot < kinships.size }
   claim is_permutation(ranked, old ranked)
   claim every later, b in ranked {
     every a in ranked[..later] {
-      (with_a, with_b) = (kinships[a.plant].value(), kinships[b.plant].value())
+      (with_a, with_b) = (kinships[a.slot].value(), kinships[b.slot].value())
       with_a.is_below(with_b) or (not with_b.is_below(with_a) and a.name < b.name)
     }
   }
@@ -152,9 +158,9 @@ fn sort_by_kinship(edit ranked: List<Candidate>, kinships: [Fraction]) {
     }
   } by {
     ratio.order_is_weak(
-      kinships[a.plant].value(),
-      kinships[b.plant].value(),
-      kinships[c.plant].value(),
+      kinships[a.slot].value(),
+      kinships[b.slot].value(),
+      kinships[c.slot].value(),
     )
   }
 
@@ -168,14 +174,11 @@ fn sort_by_kinship(edit ranked: List<Candidate>, kinships: [Fraction]) {
 }
 
 fn is_lower(kinships: [Fraction], a: Candidate, b: Candidate) -> Bool {
-  require a.plant < kinships.size, b.plant < kinships.size
-  claim result == kinships[a.plant].value().is_below(kinships[b.plant].value())
+  require a.slot < kinships.size, b.slot < kinships.size
+  claim result == kinships[a.slot].value().is_below(kinships[b.slot].value())
 
-  kinships[a.plant].is_below(kinships[b.plant])
+  kinships[a.slot].is_below(kinships[b.slot])
 }
-
-// It has no Fraction, since copying a deep line's would double the memory that they take.
-type Candidate { name: Name, plant: Plant }
 
 spec fn kinship(listed: Records, plant: Name, other: Name) -> Ratio {
   require listed.plants.has(plant), listed.plants.has(other)
