@@ -1,34 +1,6 @@
 // What a file's rows mean, for the claims in records.stet. None of this is built.
 part of records
 
-// Whether these cells are one of the kinds of row in README.md, with a name that's allowed.
-spec fn is_well_formed(cells: [Text]) -> Bool {
-  if cells.size < 2 or Name(cells[0]) == unknown_parent { return false }
-  origin = cells[1].lower_ascii()
-  (every at, cell in cells { has_allowed_characters(at, cell) })
-    and (every at, cell in cells {
-      at == 1 or at == 4 or (at == 3 and origin == "selfing") or not Name(cell).is_empty()
-    })
-    and match cells.size {
-      2 => origin == "founder" or origin == "pure"
-      3 => origin == "selfing" or origin == "doubled" or origin == "clone"
-      4 => origin == "cross" or origin == "backcross"
-      5 => (origin == "backcross" or (origin == "selfing" and cells[3] == ""))
-        and is_count(cells[4])
-      else => false
-    }
-}
-
-spec fn has_allowed_characters(at: Int, cell: Str) -> Bool {
-  every c in cell.chars {
-    not c.is_unsafe_to_print() or (at != 1 and at != 4 and c is '\u{200e}' | '\u{200f}' | '\u{61c}')
-  }
-}
-
-spec fn is_count(cell: [u8]) -> Bool {
-  (every c in cell { '0' <= c <= '9' }) and 1 <= value_of_digits(cell, 10) <= 100
-}
-
 // The plants are the rows, in order, and the tree has what each row says and nothing else.
 spec fn Records.is_faithful_to(self, rows: [Row]) -> Bool {
   is_numbering(rows, @plants)

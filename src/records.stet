@@ -4,13 +4,11 @@ part meaning, loops, row_order, inbred_lines, written_out
 
 import csv
 import unicode
+import ./mistake { Mistake }
 import ./name { Name }
 import ./pedigree { Origin, Pedigree, Plant }
+import ./row { Kind, Row, read_row, unknown_parent }
 import ./selection { Selection }
-
-const unknown_parent = Name("?")
-const count_column = 4
-const max_count = 100
 
 // `plants` has the listed plants in the file's order, and `spellings` has their names as their rows
 // write them. The tree also has unnamed plants: a founder for each unknown parent, and the
@@ -21,24 +19,6 @@ pub type Records {
   pub readonly tree: Pedigree,
 }
   claim every _, plant in @plants { plant < @spellings.size <= @tree.origins.size }
-
-pub data Mistake { line: Int, message: Text }
-
-table Kind  | noun: Str         | parent_count: Size | takes: Str    | has_count: Bool {
-  founder   | "founder"         | 0                  | "no parents"  | false
-  pure      | "pure line"       | 0                  | "no parents"  | false
-  cross     | "cross"           | 2                  | "two parents" | false
-  backcross | "backcross"       | 2                  | "two parents" | true
-  selfing   | "selfing"         | 1                  | "one parent"  | true
-  doubled   | "doubled haploid" | 1                  | "one parent"  | false
-  clone     | "clone"           | 1                  | "one source"  | false
-}
-
-// How many generations a row stands for. Only the last of them has the row's name.
-type Count = Int where 1 <= it <= max_count
-
-type Row { line: Int, spelling: Text, name: Name, kind: Kind, parents: List<Name>, count: Count }
-  where parents.size == kind.parent_count, name != unknown_parent, count == 1 or kind.has_count
 
 // `focus` changes no answer. It names the plants whose ancestors will be traced.
 pub fn parse(text: Str, focus: Selection<Name> = :every_plant) -> Records {
@@ -135,104 +115,6 @@ fn is_origin(title: Str) -> Bool {
 
 fn is_line_break(c: Char) -> Bool { c is '\n'..='\r' | '\u{85}' | '\u{2028}' | '\u{2029}' }
 
-fn read_row(line: Int, cells: [Text]) -> Row {
-  claim succeeds == is_well_formed(cells)
-  claim if fails Mistake(mistake) { mistake.line == line }
-  claim if succeeds {
-    result.line == line
-      and result.spelling == cells[0]
-      and result.name == Name(cells[0])
-      and result.kind.name == cells[1].lower_ascii()
-      and result.parents == cells[2..2 + result.kind.parent_count].map(cell => Name(cell))
-      and result.count == if cells.size == 5 { value_of_digits(cells[4], 10) } else { 1 }
-  }
-
-  check_characters(line, cells)
-  [spelling, origin, ..] = cells
-    else fail Mistake { line, message: "expected a plant's name, a comma and its origin" }
-  name = Name(spelling)
-  if name.is_empty() or name == unknown_parent {
-    fail Mistake { line, message: "a plant needs a name, which can't be {unknown_parent}" }
-  }
-
-  kind = Kind.from_name(origin.lower_ascii()) else fail Mistake {
-    line,
-    message: "\"{origin}\" isn't an origin: write founder, pure, cross, backcross, selfing, doubled or clone",
-  }
-
-  count = read_count(line, kind, cells)
-  parents = parent_cells(kind, cells).map(cell => Name(cell))
-  if parents.size > kind.parent_count {
-    // Plants may be named by numbers, so a count is never looked for in a parent's cell.
-    hint = if kind.has_count {
-      " (a count goes in the fifth cell: NAME,selfing,PARENT,,COUNT)"
-    } else {
-      ""
-    }
-
-    fail Mistake { line, message: "a {kind.noun} has {kind.takes}{hint}" }
-  }
-
-  if parents.size < kind.parent_count or parents.any(parent => parent.is_empty()) {
-    fail Mistake {
-      line,
-      message: "a {kind.noun} needs {kind.takes} (write {unknown_parent} if one is unknown)",
-    }
-  }
-
-  Row { line, spelling, name, kind, parents, count }
-}
-
-fn check_characters(line: Int, cells: [Text]) {
-  claim succeeds == every column, cell in cells { has_allowed_characters(column, cell) }
-  claim if fails Mistake(mistake) { mistake.line == line }
-
-  for column, cell in cells {
-    if refused_character(column, cell) is some(c) {
-      code = Int(c).hex(4).upper_ascii()
-      fail Mistake {
-        line,
-        message: "a cell has a tab, a line break or another control character (U+{code})",
-      }
-    }
-  }
-}
-
-fn refused_character(column: Int, cell: Str) -> Char? {
-  claim (result is none) == has_allowed_characters(column, cell)
-
-  is_name = column != 1 and column != count_column
-  cell.char_list()
-    .first_where(c => c.is_unsafe_to_print() and not (is_name and is_direction_mark(c)))
-}
-
-// A Name leaves these out, as it does other invisible characters.
-fn is_direction_mark(c: Char) -> Bool { c is '\u{200e}' | '\u{200f}' | '\u{61c}' }
-
-fn read_count(line: Int, kind: Kind, cells: [Text]) -> Count {
-  cell = cells.get(count_column) else return 1
-  if not kind.has_count {
-    fail Mistake { line, message: "a {kind.noun} has {kind.takes}, and no count" }
-  }
-
-  if cells.size > count_column + 1 {
-    fail Mistake { line, message: "a {kind.noun} ends with its count, in the fifth cell" }
-  }
-
-  if cell.parse_digits(10) is some(number) and Count.of(number) is some(count) { return count }
-  fail Mistake {
-    line,
-    message: "\"{cell}\" isn't a count: write a whole number from 1 to {max_count}",
-  }
-}
-
-// Leaves out the count, and the empty cell that keeps a selfing's count in its column.
-fn parent_cells(kind: Kind, cells: [Text]) -> [Text] {
-  if cells.size <= count_column { return cells[2..] }
-  has_gap = kind is :selfing and cells[count_column - 1].is_empty()
-  cells[2..if has_gap { count_column - 1 } else { count_column }]
-}
-
 // A plant's number is its row's position.
 fn number_plants(rows: [Row]) -> Map<Name, Plant> {
   claim if succeeds { is_numbering(rows, result) }
@@ -302,18 +184,18 @@ fn find_origins(rows: [Row], plants: Map<Name, Plant>) -> List<Origin> {
         says(rows, at, done, origins[count_start(rows, at) + done])
       }
 
-      origins.push(row.kind.origin(parents))
+      origins.push(origin_of(row.kind, parents))
       parents[0] = origins.size - 1
     }
 
-    origins[at] = row.kind.origin(parents)
+    origins[at] = origin_of(row.kind, parents)
   }
 
   origins
 }
 
-fn Kind.origin(self, parents: [Plant]) -> Origin {
-  match self {
+fn origin_of(kind: Kind, parents: [Plant]) -> Origin {
+  match kind {
     :founder => :founder
     :pure => :pure
     :cross | :backcross => :cross(parents[0], parents[1])
