@@ -1,9 +1,8 @@
-// Reads a pedigree file, which is CSV with a row for each plant: its name, its origin, its
-// parents and perhaps a count of generations. This is the only module that knows plants by name.
+// Builds the tree that a pedigree file describes, and numbers its plants. cells.stet splits the
+// text, and row.stet checks each row by itself. The mistakes that are found here lie between rows.
 part meaning, loops, row_order, inbred_lines, written_out
 
-import csv
-import unicode
+import ./cells
 import ./mistake { Mistake }
 import ./name { Name }
 import ./pedigree { Origin, Pedigree, Plant }
@@ -64,56 +63,10 @@ fn assemble(rows: [Row], focus: Selection<Name>) -> Records {
 }
 
 fn read_rows(text: Str) -> List<Row> {
-  strict = csv.repair(text, ',', csv.Leniency { trim_around_quotes: true })
-  var reader = csv.reader(strict, ','), rows = List<Row>(), is_first = true
-  while reader.next() catch e { fail Mistake { line: e.line, message: "{e.kind.message()}" } } {
-    var cells: List<Text> = reader.row.map(cell => unicode.trim_where(cell, is_padding))
-
-    // A spreadsheet pads short rows, and writes a blank one as commas.
-    while cells.last() == "" { _ = cells.pop() }
-    if cells.is_empty() { continue }
-    if is_first and is_header(cells) {
-      check_header(reader.line, reader.row)
-    } else {
-      rows.push(read_row(reader.line, cells))
-    }
-
-    is_first = false
-  }
-
+  var rows = List<Row>()
+  cells.each_row(text, (line, row_cells) => rows.push(read_row(line, row_cells)))
   rows
 }
-
-// A line break is kept, to be refused, since it may mean that a stray quote has joined two rows.
-fn is_padding(c: Char) -> Bool { c.is_space() and c != '\n' and c != '\r' }
-
-fn is_header(cells: [Text]) -> Bool {
-  cells.get(1) is some(title) and unicode.trim(title).equals_no_case_ascii("origin")
-}
-
-// The titles are untrimmed, since a line break at the edge of one counts.
-fn check_header(line: Int, titles: [Text]) {
-  if titles[1..].any(is_origin)
-      or titles.any(title => title.has(',') and title.chars.any(is_line_break)) {
-    fail Mistake {
-      line,
-      message: "a row ran into the header (look for a missing line end or a stray quote)",
-    }
-  }
-
-  if titles.get(2) is some(third) and unicode.trim(third).lower_ascii().starts_with("recurrent") {
-    fail Mistake {
-      line,
-      message: "the recurrent parent goes in the fourth cell: NAME,backcross,PLANT,RECURRENT,COUNT",
-    }
-  }
-}
-
-fn is_origin(title: Str) -> Bool {
-  Kind.from_name(unicode.trim(title).lower_ascii()) is not none
-}
-
-fn is_line_break(c: Char) -> Bool { c is '\n'..='\r' | '\u{85}' | '\u{2028}' | '\u{2029}' }
 
 // A plant's number is its row's position.
 fn number_plants(rows: [Row]) -> Map<Name, Plant> {
