@@ -1,4 +1,4 @@
-// What a file's rows mean, for the claims in records.stet. None of this is built.
+// What a file's rows mean, for the claims in records.stet and messages.stet. None of this is built.
 part of records
 
 // The plants are the rows, in order, and the tree has what each row says and nothing else.

@@ -1,6 +1,6 @@
 // Builds the tree that a pedigree file describes, and numbers its plants. cells.stet splits the
 // text, and row.stet checks each row by itself. The mistakes that are found here lie between rows.
-part meaning, loops, row_order, inbred_lines, written_out
+part messages, meaning, loops, row_order, inbred_lines, written_out
 
 import ./cells
 import ./mistake { Mistake }
@@ -78,13 +78,7 @@ fn number_plants(rows: [Row]) -> Map<Name, Plant> {
   for at, row in rows {
     invariant is_numbering(rows[..at], plants)
 
-    if plants.get(row.name) is some(first) {
-      fail Mistake {
-        line: row.line,
-        message: "\"{row.name}\" is already listed on line {rows[first].line}",
-      }
-    }
-
+    if plants.get(row.name) is some(first) { fail repeat_mistake(row, rows[first]) }
     plants[row.name] = at
   }
 
@@ -124,7 +118,7 @@ fn find_origins(rows: [Row], plants: Map<Name, Plant>) -> List<Origin> {
         parents.push(origins.size)
         origins.push(:founder)
       } else {
-        parents.push(plants.get(name) else fail unlisted(row, name))
+        parents.push(plants.get(name) else fail unlisted_mistake(row, name))
       }
     }
 
@@ -156,33 +150,4 @@ fn origin_of(kind: Kind, parents: [Plant]) -> Origin {
     :doubled => :doubled(parents[0])
     :clone => :clone(parents[0])
   }
-}
-
-fn unlisted(row: Row, name: Name) -> Mistake {
-  Mistake {
-    line: row.line,
-    message: "\"{name}\" isn't listed (give it a row, or write {unknown_parent} if it's unknown)",
-  }
-}
-
-// Leaves out the generations within a count, so that each row is one step of the loop.
-fn listed_only(rows: [Row], plants: [Plant]) -> List<Plant> {
-  plants.filter(plant => plant < rows.size)
-}
-
-fn loop_mistake(rows: [Row], plants: [Plant]) -> Mistake {
-  proved require is_loop_of_rows(rows, plants)
-  claim shows_loop(rows, plants, result)
-
-  first = rows[plants[0]]
-  var message = "\"{first.name}\" is its own ancestor:"
-  for at, plant in plants {
-    invariant message == loop_text(rows, plants, at)
-
-    row = rows[plant]
-    source = rows[plants[(at + 1) % plants.size]]
-    message.add("\n  line {row.line}: \"{row.name}\" comes from \"{source.name}\"")
-  }
-
-  Mistake { line: first.line, message }
 }
