@@ -13,8 +13,12 @@ pub fn Pair.of(tree: Pedigree, a: Plant, b: Plant) -> Pair {
   }
 }
 
-// The pairs in which one plant is the later. Its partners are the earlier ones, sorted by number.
-pub data Row {
+// The table holds a plant's inbreeding under this pair.
+pub fn Pair.with_itself(plant: Plant) -> Pair { Pair { later: plant, earlier: plant } }
+
+// What to work out and keep in one plant's row of the table. The row has the pairs in which that
+// plant is the later, and its partners are the earlier ones, sorted by number.
+pub data RowPlan {
   partners: List<Plant> = [],
   wanted: List<Plant> = [],  // The partners that were asked for, and so are kept to the end
   last_to_read: List<Plant> = [],  // The plants whose rows no later row reads
@@ -22,7 +26,7 @@ pub data Row {
 }
 
 // Every partner is an earlier plant, and no row is dropped before its last reader is done.
-pub spec fn is_orderly(tree: Pedigree, rows: [Row]) -> Bool {
+pub spec fn is_orderly(tree: Pedigree, rows: [RowPlan]) -> Bool {
   rows.size == tree.origins.size and every plant in 0..rows.size {
     are_up_to(tree, rows[plant].partners, plant)
       and are_up_to(tree, rows[plant].wanted, plant)
@@ -43,7 +47,7 @@ pub spec fn are_up_to(tree: Pedigree, partners: [Plant], plant: Int) -> Bool {
 }
 
 // A row can be searched, has what's wanted of it, and can be worked out from the earlier rows.
-pub spec fn is_complete(tree: Pedigree, rows: [Row], plant: Plant) -> Bool {
+pub spec fn is_complete(tree: Pedigree, rows: [RowPlan], plant: Plant) -> Bool {
   require plant < rows.size, rows.size == tree.origins.size
 
   row = rows[plant]
@@ -61,7 +65,7 @@ pub spec fn is_rising(plants: [Plant]) -> Bool {
   }
 }
 
-pub spec fn has_inputs(tree: Pedigree, rows: [Row], plant: Plant, partner: Plant) -> Bool {
+pub spec fn has_inputs(tree: Pedigree, rows: [RowPlan], plant: Plant, partner: Plant) -> Bool {
   require plant < rows.size, partner < rows.size, rows.size == tree.origins.size
 
   match tree.origins[plant] {
@@ -76,7 +80,7 @@ pub spec fn has_inputs(tree: Pedigree, rows: [Row], plant: Plant, partner: Plant
 }
 
 // Whether the kinship of `a` and `b` is at hand when the row of `reader` is worked out.
-pub spec fn can_read(tree: Pedigree, rows: [Row], reader: Plant, a: Plant, b: Plant) -> Bool {
+pub spec fn can_read(tree: Pedigree, rows: [RowPlan], reader: Plant, a: Plant, b: Plant) -> Bool {
   require reader < rows.size, a < rows.size, b < rows.size, rows.size == tree.origins.size
 
   pair = Pair.of(tree, a, b)
@@ -91,14 +95,14 @@ pub spec fn Pair.is_in(self, tree: Pedigree) -> Bool {
     and tree.rank[@earlier] <= tree.rank[@later]
 }
 
-// Returns a Row for each plant.
-pub fn rows_for(tree: Pedigree, wanted: [Pair]) -> List<Row> {
+// Returns a RowPlan for each plant.
+pub fn rows_for(tree: Pedigree, wanted: [Pair]) -> List<RowPlan> {
   proved require every pair in wanted { pair.is_in(tree) }
   claim is_orderly(tree, result)
   claim every plant in 0..result.size { is_complete(tree, result, plant) }
   claim every pair in wanted { result[pair.later].wanted.has(pair.earlier) }
 
-  var rows = List.filled(tree.origins.size, Row {})
+  var rows = List.filled(tree.origins.size, RowPlan {})
   for at, pair in wanted {
     invariant is_orderly(tree, rows)
     invariant every row in rows { row.read_until == 0 }
@@ -121,19 +125,19 @@ pub fn rows_for(tree: Pedigree, wanted: [Pair]) -> List<Row> {
   rows
 }
 
-spec fn is_planned_from(tree: Pedigree, rows: [Row], place: Int) -> Bool {
+spec fn is_planned_from(tree: Pedigree, rows: [RowPlan], place: Int) -> Bool {
   require rows.size == tree.origins.size
 
   is_read_from(rows, place)
     and every plant in 0..rows.size { tree.rank[plant] < place or is_complete(tree, rows, plant) }
 }
 
-spec fn is_read_from(rows: [Row], place: Int) -> Bool {
+spec fn is_read_from(rows: [RowPlan], place: Int) -> Bool {
   every row in rows { row.read_until == 0 or row.read_until >= place }
 }
 
 // Adds the wanted partners to the others, and sorts both lists.
-fn settle(edit row: Row) {
+fn settle(edit row: RowPlan) {
   claim is_rising(row.partners) and is_rising(row.wanted)
   claim every plant: Plant { row.wanted.has(plant) == (old row.wanted).has(plant) }
   claim every plant: Plant {
@@ -157,7 +161,7 @@ fn sort_without_repeats(edit plants: List<Plant>) {
 }
 
 // Whether the only change is that the earlier rows have more for `reader`.
-spec fn only_adds(tree: Pedigree, was: [Row], now: [Row], reader: Plant) -> Bool {
+spec fn only_adds(tree: Pedigree, was: [RowPlan], now: [RowPlan], reader: Plant) -> Bool {
   require reader < was.size, was.size == tree.origins.size
 
   now.size == was.size and every plant in 0..was.size {
@@ -169,7 +173,7 @@ spec fn only_adds(tree: Pedigree, was: [Row], now: [Row], reader: Plant) -> Bool
 }
 
 // Adds the pairs that this plant's row is worked out from.
-fn add_inputs(tree: Pedigree, edit rows: List<Row>, plant: Plant) {
+fn add_inputs(tree: Pedigree, edit rows: List<RowPlan>, plant: Plant) {
   proved require is_orderly(tree, rows), plant < rows.size, is_read_from(rows, tree.rank[plant])
   claim is_orderly(tree, rows), is_read_from(rows, tree.rank[plant])
   claim only_adds(tree, old rows, rows, plant)
@@ -196,7 +200,7 @@ fn add_inputs(tree: Pedigree, edit rows: List<Row>, plant: Plant) {
   }
 }
 
-fn add_input(tree: Pedigree, edit rows: List<Row>, reader: Plant, a: Plant, b: Plant) {
+fn add_input(tree: Pedigree, edit rows: List<RowPlan>, reader: Plant, a: Plant, b: Plant) {
   proved require is_orderly(tree, rows), reader < rows.size, is_read_from(rows, tree.rank[reader])
   proved require a < rows.size, b < rows.size
   proved require tree.rank[a] < tree.rank[reader], tree.rank[b] < tree.rank[reader]
@@ -223,7 +227,7 @@ test "a cross of unrelated parents isn't traced back" {
   }
 
   tree = Pedigree(origins)
-  rows = rows_for(tree, tree.order.map(plant => Pair.of(tree, plant, plant)))
+  rows = rows_for(tree, tree.order.map(plant => Pair.with_itself(plant)))
   expect rows.sum(row => row.partners.size) == origins.size
 }
 
@@ -235,11 +239,11 @@ test "only the pairs that an answer depends on are planned" {
 
 test "a doubled haploid's own inbreeding isn't traced back" {
   tree = Pedigree([:founder, :selfing(0), :doubled(1)])
-  expect rows_for(tree, [Pair.of(tree, 2, 2)]).map(row => row.partners) == [[], [], [2]]
+  expect rows_for(tree, [Pair.with_itself(2)]).map(row => row.partners) == [[], [], [2]]
 }
 
 test "a row can be dropped after the last row that reads it" {
   tree = Pedigree([:founder, :selfing(0), :selfing(1), :clone(1), :cross(2, 3)])
-  rows = rows_for(tree, [Pair.of(tree, 4, 4)])
+  rows = rows_for(tree, [Pair.with_itself(4)])
   expect rows.map(row => row.last_to_read) == [[], [0], [1], [2], [3]]
 }

@@ -98,7 +98,7 @@ fn pairs_planned(edit rng: random.Rng, origins: [Origin], asked: Size) -> Int {
   var number: List<Plant> = List.filled_by(origins.size, plant => Plant(plant))
   rng.shuffle(edit number)
   tree = Pedigree(models.renumbered(origins, number), :only(number[..asked]))
-  rows = rows_for(tree, number[..asked].map(plant => Pair.of(tree, plant, plant)))
+  rows = rows_for(tree, number[..asked].map(plant => Pair.with_itself(plant)))
   rows.sum(row => row.partners.size)
 }
 

@@ -25,16 +25,16 @@ pub fn inbreeding(tree: Pedigree, plants: [Plant]) -> List<Fraction> {
   claim never panics
   claim terminates
 
-  known = Table.filled(tree, plants.map(plant => Pair.of(tree, plant, plant)))
-  plants.map(plant => known.get(tree, Pair { later: plant, earlier: plant }))
+  known = Table.filled(tree, plants.map(plant => Pair.with_itself(plant)))
+  plants.map(plant => known.get(tree, Pair.with_itself(plant)))
 }
 
-type Table { rows: List<Row> }
+type Table { rows: List<TableRow> }
 
 // One plant's kinship with each of its partners, which are earlier plants, sorted by number. Where
 // it's its own partner, the value is its inbreeding. Two lists are searched faster than one of
 // pairs.
-type Row { partners: List<Plant> = [], values: List<Fraction> = [] }
+type TableRow { partners: List<Plant> = [], values: List<Fraction> = [] }
   where partners.size == values.size
   claim plan.is_rising(@partners)
 
@@ -65,7 +65,7 @@ spec fn Table.has(self, pair: Pair) -> Bool {
 
 // Whether each row before `place` is as planned, or has been cut down to what's wanted since its
 // last reader.
-spec fn Table.follows(self, tree: Pedigree, planned: [plan.Row], place: Int) -> Bool {
+spec fn Table.follows(self, tree: Pedigree, planned: [plan.RowPlan], place: Int) -> Bool {
   require planned.size == tree.origins.size
 
   @rows.size == planned.size and every plant in 0..planned.size {
@@ -83,7 +83,7 @@ fn Table.filled(tree: Pedigree, wanted: [Pair]) -> Table {
 
   var planned = plan.rows_for(tree, wanted)
   spec whole_plan = planned  // The loop moves each row's partners out of `planned`.
-  var known = Table { rows: List.filled(tree.origins.size, Row {}) }
+  var known = Table { rows: List.filled(tree.origins.size, TableRow {}) }
   for place, plant in tree.order {
     invariant known.is_right(tree)
     invariant known.follows(tree, whole_plan, place)
@@ -96,7 +96,7 @@ fn Table.filled(tree: Pedigree, wanted: [Pair]) -> Table {
 
     partners = replace(edit planned[plant].partners, [])
     values = partners.map(partner => known.work_out(tree, plant, partner))
-    known.rows[plant] = Row { partners, values }
+    known.rows[plant] = TableRow { partners, values }
 
     // Numbers grow with each generation, so keeping every row would take quadratic memory.
     for done in planned[plant].last_to_read {
@@ -105,7 +105,7 @@ fn Table.filled(tree: Pedigree, wanted: [Pair]) -> Table {
 
       kept = planned[done].wanted
       kept_values = kept.map(partner => known.get(tree, Pair { later: done, earlier: partner }))
-      known.rows[done] = Row { partners: kept, values: kept_values }
+      known.rows[done] = TableRow { partners: kept, values: kept_values }
     }
   }
 
@@ -145,7 +145,7 @@ fn Table.work_out(self, tree: Pedigree, plant: Plant, partner: Plant) -> Fractio
       :pure | :doubled(_) => Fraction.whole(1)
       :cross(first, second) => @kinship(tree, first, second)
       :selfing(parent) => @kinship(tree, parent, parent)
-      :clone(source) => @get(tree, Pair { later: source, earlier: source })
+      :clone(source) => @get(tree, Pair.with_itself(source))
     }
   }
 

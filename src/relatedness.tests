@@ -56,7 +56,7 @@ test "repeated crossing of full siblings gives Wright's series" {
 // The proofs would allow a table that kept everything, and so ran out of memory on a deep pedigree.
 test "only the wanted numbers are left in the table" {
   tree = Pedigree([:founder, :selfing(0), :selfing(1), :clone(2), :cross(2, 3)])
-  known = Table.filled(tree, [Pair.of(tree, 1, 1), Pair.of(tree, 4, 4)])
+  known = Table.filled(tree, [Pair.with_itself(1), Pair.with_itself(4)])
   expect known.rows.map(row => row.partners) == [[], [1], [], [], [4]]
 }
 

@@ -95,14 +95,12 @@ fn extras(tree: Pedigree, plant: Plant) -> List<Fraction> {
   for other, share in values {
     invariant every pair in wanted { pair.is_in(tree) }
     invariant every done in 0..other {
-      values[done].is_zero() or every parent in tree.origins[done].sources() {
-        wanted.has(Pair.of(tree, parent, parent))
-      }
+      values[done].is_zero()
+        or every parent in tree.origins[done].sources() { wanted.has(Pair.with_itself(parent)) }
     }
 
     if share.is_zero() { continue }
-    wanted.append(tree.origins[other].sources()
-      .map(parent => Pair { later: parent, earlier: parent }))
+    wanted.append(tree.origins[other].sources().map(parent => Pair.with_itself(parent)))
   }
 
   known = Table.filled(tree, wanted)
@@ -222,9 +220,7 @@ fn hand_on(tree: Pedigree, child: Plant, edit values: List<Fraction>) {
 // average, with its parents.
 fn Table.variance(self, tree: Pedigree, plant: Plant) -> Fraction {
   proved require @is_right(tree), plant < tree.origins.size
-  proved require every parent in tree.origins[plant].sources() {
-    @has(Pair.of(tree, parent, parent))
-  }
+  proved require every parent in tree.origins[plant].sources() { @has(Pair.with_itself(parent)) }
 
   claim result.value().equals(colleau.variance(tree, plant))
   claim result.exponent <= 2 * tree.origins.size + 3
@@ -252,7 +248,7 @@ fn Table.variance(self, tree: Pedigree, plant: Plant) -> Fraction {
 
 // The chance that two draws from a plant don't descend from the same copy.
 fn Table.diversity(self, tree: Pedigree, plant: Plant) -> Fraction {
-  proved require @is_right(tree), plant < tree.origins.size, @has(Pair.of(tree, plant, plant))
+  proved require @is_right(tree), plant < tree.origins.size, @has(Pair.with_itself(plant))
   claim result.value().equals(genetics.kinship(tree, plant, plant).complement())
   claim result.exponent <= 2 * tree.origins.size + 1
 
