@@ -23,19 +23,7 @@ pub fn mean(a: Fraction, b: Fraction) -> Fraction {
   claim result.value().equals(ratio.mean(a.value(), b.value()))
   claim result.exponent <= max(a.exponent, b.exponent) + 1
 
-  if a.exponent < b.exponent { return mean_aligned(b, a) }
-  mean_aligned(a, b)
-}
-
-fn mean_aligned(finer: Fraction, coarser: Fraction) -> Fraction {
-  require finer.exponent >= coarser.exponent
-  claim result.value().equals(ratio.mean(finer.value(), coarser.value()))
-  claim result.exponent <= finer.exponent + 1
-
-  gap = finer.exponent - coarser.exponent
-  sum = finer.numerator.add(coarser.numerator.shl(gap))
-  proof big.exponents_add(2, gap, coarser.exponent)
-  reduced(sum, finer.exponent + 1)
+  reduced(numerator_of_sum(a, b), max(a.exponent, b.exponent) + 1)
 }
 
 pub fn Fraction.is_zero(self) -> Bool {
@@ -54,8 +42,7 @@ pub fn Fraction.plus(self, other: Fraction) -> Fraction {
   claim result.value().equals(@value().plus(other.value()))
   claim result.exponent <= max(@exponent, other.exponent)
 
-  exponent = max(@exponent, other.exponent)
-  reduced(@numerator_over(exponent).add(other.numerator_over(exponent)), exponent)
+  reduced(numerator_of_sum(self, other), max(@exponent, other.exponent))
 }
 
 pub fn Fraction.times(self, other: Fraction) -> Fraction {
@@ -92,6 +79,16 @@ fn Fraction.is_below_coarser(self, coarser: Fraction) -> Bool {
   gap = @exponent - coarser.exponent
   proof big.exponents_add(2, gap, coarser.exponent)
   @numerator.shr(gap).compare(coarser.numerator) < 0
+}
+
+// Returns the numerator of a + b, over the larger of their denominators.
+fn numerator_of_sum(a: Fraction, b: Fraction) -> Nat {
+  claim Ratio { top: result.value(), bottom: power(2, max(a.exponent, b.exponent)) }.equals(
+    a.value().plus(b.value())
+  )
+
+  if a.exponent < b.exponent { return b.numerator.add(a.numerator_over(b.exponent)) }
+  a.numerator.add(b.numerator_over(a.exponent))
 }
 
 // Returns what the numerator would be if the denominator were 2^exponent.

@@ -19,9 +19,7 @@ test "a mean matches one that's reduced by its greatest common divisor" (
 ) {
   top = (Int(a) << b_exponent) + (Int(b) << a_exponent)
   bottom = 2 << (a_exponent + b_exponent)
-  common = top.gcd(bottom)
-  expected = if common == bottom { "{top / common}" } else { "{top / common}/{bottom / common}" }
-  expect mean(from_parts(a, a_exponent), from_parts(b, b_exponent)).text() == expected
+  expect mean(from_parts(a, a_exponent), from_parts(b, b_exponent)).text() == chance(top, bottom)
 }
 
 test "the other arithmetic matches that of whole numbers" (
