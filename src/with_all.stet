@@ -17,7 +17,7 @@ pub fn kinship_with_all(tree: Pedigree, plant: Plant) -> List<Fraction> {
   var values = extras(tree, plant)
   for place, next in tree.order {
     invariant values.size == tree.origins.size
-    invariant every value in values { value.exponent <= 3 * values.size + 3 + place }
+    invariant every value in values { value.exponent <= max_extra_exponent(tree) + place }
     invariant every other, value in values {
       value.value().equals(
         if tree.rank[other] < place {
@@ -58,7 +58,7 @@ fn parents_mean(tree: Pedigree, plant: Plant, child: Plant, kinships: [Fraction]
       or value.value().equals(genetics.kinship(tree, other, plant))
   }
 
-  proved require every value in kinships { value.exponent <= 4 * kinships.size + 3 }
+  proved require every value in kinships { value.exponent <= max_sum_exponent(tree) }
 
   claim result.value().equals(genetics.traced(tree, child, plant))
   claim any value in kinships { result.exponent <= value.exponent + 1 }
@@ -86,7 +86,7 @@ fn extras(tree: Pedigree, plant: Plant) -> List<Fraction> {
   claim result.size == tree.origins.size
   claim every other, value in result {
     value.value().equals(colleau.extra(tree, plant, other))
-      and value.exponent <= 3 * result.size + 3
+      and value.exponent <= max_extra_exponent(tree)
   }
 
   var values = shares(tree, plant)
@@ -109,12 +109,12 @@ fn extras(tree: Pedigree, plant: Plant) -> List<Fraction> {
     invariant every other in next..values.size { identical(values[other], given[other]) }
     invariant every other in 0..next {
       values[other].value().equals(colleau.extra(tree, plant, other))
-        and values[other].exponent <= 3 * values.size + 3
+        and values[other].exponent <= max_extra_exponent(tree)
     }
 
     if values[next].is_zero() { continue }
     variance = known.variance(tree, next)
-    prove values[next].exponent <= values.size
+    prove values[next].exponent <= max_share_exponent(tree)
     value = values[next].times(variance)
     proof ratio.times_of_equals(
       value.value(),
@@ -159,20 +159,19 @@ fn shares(tree: Pedigree, plant: Plant) -> List<Fraction> {
   values
 }
 
-// The limit on the exponent shows that it can't overflow.
 spec fn are_shares(tree: Pedigree, place: Int, plant: Plant, values: [Fraction]) -> Bool {
   require plant < tree.origins.size
 
   values.size == tree.origins.size and every other, value in values {
     value.value().equals(colleau.share_from(tree, place, plant, other))
-      and value.exponent <= values.size - place
+      and value.exponent <= max_share_exponent(tree) - place
   }
 }
 
 // Divides the share of `child` among its parents, and adds it to theirs.
 fn hand_on(tree: Pedigree, child: Plant, edit values: List<Fraction>) {
   proved require child < values.size, values.size == tree.origins.size
-  proved require values[child].exponent <= values.size
+  proved require values[child].exponent <= max_share_exponent(tree)
   claim values.size == old values.size
   claim every other, was in old values {
     values[other].value().equals(
@@ -223,7 +222,7 @@ fn Table.variance(self, tree: Pedigree, plant: Plant) -> Fraction {
   proved require every parent in tree.origins[plant].sources() { @has(Pair.with_itself(parent)) }
 
   claim result.value().equals(colleau.variance(tree, plant))
-  claim result.exponent <= 2 * tree.origins.size + 3
+  claim result.exponent <= max_variance_exponent(tree)
 
   match tree.origins[plant] {
     :founder => Fraction.whole(1).half()
@@ -250,7 +249,27 @@ fn Table.variance(self, tree: Pedigree, plant: Plant) -> Fraction {
 fn Table.diversity(self, tree: Pedigree, plant: Plant) -> Fraction {
   proved require @is_right(tree), plant < tree.origins.size, @has(Pair.with_itself(plant))
   claim result.value().equals(genetics.kinship(tree, plant, plant).complement())
-  claim result.exponent <= 2 * tree.origins.size + 1
+  claim result.exponent <= max_diversity_exponent(tree)
 
   @kinship(tree, plant, plant).complement()
 }
+
+// ## How often a number can have been halved
+// These bounds are loose, and are only here to prove that no exponent overflows.
+
+// A share is halved at most once by each plant that hands it on.
+spec fn max_share_exponent(tree: Pedigree) -> Int { tree.origins.size }
+
+// Table.kinship allows a halving for each rank of its two plants, and one more.
+spec fn max_diversity_exponent(tree: Pedigree) -> Int { 2 * tree.origins.size + 1 }
+
+// A cross's variance is half of the mean of two diversities.
+spec fn max_variance_exponent(tree: Pedigree) -> Int { max_diversity_exponent(tree) + 2 }
+
+// An extra is a share times a variance.
+spec fn max_extra_exponent(tree: Pedigree) -> Int {
+  max_share_exponent(tree) + max_variance_exponent(tree)
+}
+
+// As the extras are added up into kinships, each plant takes at most one more mean.
+spec fn max_sum_exponent(tree: Pedigree) -> Int { max_extra_exponent(tree) + tree.origins.size }
