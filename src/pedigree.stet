@@ -91,6 +91,12 @@ pub fn Pedigree.new(
   require origins.all(origin => origin.sources().all(source => source < origins.size))
   require if focus is :only(plants) { plants.all(plant => plant < origins.size) }
   claim if succeeds { result.origins == old origins }
+  claim if succeeds {
+    every plants: List<Plant> { not is_loop(old origins, plants) }
+  } by {
+    has_no_loop(result, plants)
+  }
+
   claim if fails Loop(found) { is_loop(old origins, found.plants) }
 
   lineage = Ancestry(origins) catch cycle {
@@ -111,7 +117,9 @@ pub fn Pedigree.new(
   Pedigree { origins, order, rank, spans: spans.find(origins, lineage) }
 }
 
-// No plant in a Pedigree is its own ancestor, since ranks can't fall all the way around a loop.
+// No plant in a Pedigree is its own ancestor, since ranks can't fall all the way around a loop. So
+// `Pedigree.new` refuses every loop, wherever its origins came from. `faithful_has_no_loop`, in
+// loops.stet, is about a file's rows instead, in which one step may stand for many generations.
 pub proof fn has_no_loop(pedigree: Pedigree, plants: [Plant]) {
   claim not is_loop(pedigree.origins, plants)
 }
