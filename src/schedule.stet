@@ -31,13 +31,12 @@ pub fn narrow_order(ancestry: Ancestry, needed: [Bool]) -> List<Plant> {
 
 type Schedule {
   sources: read Graph,
-  offspring: Graph,
-  lines: List<List<Plant>>,  // In each, a plant comes from the next. Placed ones are removed.
-  line_of: List<Size>,
+  offspring: Graph,  // Each plant's that are needed, with the deepest first
+  chains: Chains,
   is_placed: List<Bool>,
-  offspring_left: List<Size>,
-  offspring_passed: List<Size>,  // This many of a plant's offspring, from the deepest, are placed.
-  in_use: Int = 0,
+  waiting: List<Size>,       // How many of each plant's offspring aren't placed yet
+  search_start: List<Size>,  // Where `deepest_waiting` goes on from, in each plant's offspring
+  in_use: Int = 0,           // How many placed plants have offspring waiting
   turns: Heap<Turn> = Heap(),
   round: Int = 0,
   order: List<Plant> = [],
@@ -50,31 +49,14 @@ Turn is Ordered
 
 fn Schedule.new(ancestry: Ancestry, needed: [Bool]) -> Schedule {
   size = ancestry.deepest_first.size
-  var lines = List<List<Plant>>(), line_of = List<Size>.filled(size, 0)
-  var has_line = List.filled(size, false)
-  for last in ancestry.deepest_first {
-    if has_line[last] or not needed[last] { continue }
-    var line = List<Plant>(), plant: Plant = last
-    loop {
-      line.push(plant)
-      line_of[plant] = lines.size
-      has_line[plant] = true
-      plant =
-        ancestry.sources.successors(plant).first_where(source => not has_line[source]) else break
-    }
-
-    lines.push(line)
-  }
-
   offspring = needed_offspring(ancestry, needed)
   Schedule {
     sources: ancestry.sources,
     offspring,
-    lines,
-    line_of,
+    chains: Chains(ancestry, needed),
     is_placed: List.filled(size, false),
-    offspring_left: List.filled_by(size, plant => offspring.successors(plant).size),
-    offspring_passed: List.filled(size, 0),
+    waiting: List.filled_by(size, plant => offspring.successors(plant).size),
+    search_start: List.filled(size, 0),
   }
 }
 
@@ -92,23 +74,24 @@ fn needed_offspring(ancestry: Ancestry, needed: [Bool]) -> Graph {
   )
 }
 
-// Goes on until no plant is in use.
+// Gives the plants in use their turns, until none is left in use.
 fn Schedule.take_turns(edit self) {
   while @turns.pop((a, b) => a < b) is some(turn) {
     @round = turn.round
-    goal = @deepest_offspring_left(turn.plant) else continue
+    goal = @deepest_waiting(turn.plant) else continue
 
     // The goal may be far off, so the turn also ends once it has put more plants in use.
     was_in_use = @in_use
     while not @is_placed[goal] and @in_use <= was_in_use { @step_toward(goal) }
 
     // A plant with many offspring sits out longer, or it would start all of their lines at once.
-    @book(turn.plant, @offspring_left[turn.plant])
+    @book(turn.plant, @waiting[turn.plant])
   }
 }
 
+// Books the plant's next turn, unless it has no offspring waiting.
 fn Schedule.book(edit self, plant: Plant, rounds_ahead: Int) {
-  if @offspring_left[plant] == 0 { return }
+  if @waiting[plant] == 0 { return }
   @turns.push(Turn { round: @round + rounds_ahead, booked_at: @order.size, plant }, (a, b) => a < b)
 }
 
@@ -120,9 +103,7 @@ fn Schedule.step_toward(edit self, goal: Plant) {
     if @is_placed[plant] { continue }
     @place(plant)
     for source in @sources.successors(plant) {
-      if @deepest_offspring_left(source) is some(sibling) and @is_free(sibling) {
-        due.push(sibling)
-      }
+      if @deepest_waiting(source) is some(sibling) and @is_free(sibling) { due.push(sibling) }
     }
 
     for child in @offspring.successors(plant) {
@@ -136,21 +117,19 @@ fn Schedule.step_toward(edit self, goal: Plant) {
 fn Schedule.place(edit self, plant: Plant) {
   @order.push(plant)
   @is_placed[plant] = true
-  _ = @lines[@line_of[plant]].pop()
-  if @offspring_left[plant] > 0 { @in_use += 1 }
+  @chains.remove(plant)
+  if @waiting[plant] > 0 { @in_use += 1 }
   for source in @sources.successors(plant) {
-    @offspring_left[source] -= 1
-    if @offspring_left[source] == 0 { @in_use -= 1 }
+    @waiting[source] -= 1
+    if @waiting[source] == 0 { @in_use -= 1 }
   }
 }
 
-// Returns the goal or an ancestor, which isn't placed though its sources are. This goes back a line
-// at a time, since going a generation at a time would make a far goal slow.
+// Returns the goal or an ancestor, which isn't placed though its sources are.
 fn Schedule.first_ready(self, goal: Plant) -> Plant {
   var wanted = goal
   loop {
-    oldest =
-      @lines[@line_of[wanted]].last() else panic("a plant stays in its line until it's placed")
+    oldest = @chains.oldest_with(wanted)
     wanted = @unplaced_source(oldest) else return oldest
   }
 }
@@ -158,18 +137,54 @@ fn Schedule.first_ready(self, goal: Plant) -> Plant {
 // Whether the plant can be placed now, without adding to the number in use.
 fn Schedule.is_free(self, plant: Plant) -> Bool {
   @unplaced_source(plant) is none
-    and (@offspring_left[plant] == 0
-      or @sources.successors(plant).any(source => @offspring_left[source] == 1))
+    and (@waiting[plant] == 0 or @sources.successors(plant).any(source => @waiting[source] == 1))
 }
 
 fn Schedule.unplaced_source(self, plant: Plant) -> Plant? {
   try @sources.successors(plant).first_where(source => not @is_placed[source])
 }
 
-fn Schedule.deepest_offspring_left(edit self, plant: Plant) -> Plant? {
+// Returns the plant's deepest offspring that isn't placed. It skips each placed one only once.
+fn Schedule.deepest_waiting(edit self, plant: Plant) -> Plant? {
   loop {
-    child = try @offspring.successors(plant).get(@offspring_passed[plant])
+    child = try @offspring.successors(plant).get(@search_start[plant])
     if not @is_placed[child] { return child }
-    @offspring_passed[plant] += 1
+    @search_start[plant] += 1
   }
 }
+
+// The needed plants that aren't placed yet, split into chains in which each plant comes from the
+// next. With these, `first_ready` goes back a whole chain at a time. Going a generation at a time
+// would make a far goal slow.
+type Chains { members: List<List<Plant>>, chain_of: List<Size> }
+
+// Starts a chain at each deepest plant that has none, and follows its deepest sources that are
+// left.
+fn Chains.new(ancestry: Ancestry, needed: [Bool]) -> Chains {
+  size = ancestry.deepest_first.size
+  var members = List<List<Plant>>(), chain_of = List<Size>.filled(size, 0)
+  var has_chain = List.filled(size, false)
+  for youngest in ancestry.deepest_first {
+    if has_chain[youngest] or not needed[youngest] { continue }
+    var chain = List<Plant>(), plant: Plant = youngest
+    loop {
+      chain.push(plant)
+      chain_of[plant] = members.size
+      has_chain[plant] = true
+      plant =
+        ancestry.sources.successors(plant).first_where(source => not has_chain[source]) else break
+    }
+
+    members.push(chain)
+  }
+
+  Chains { members, chain_of }
+}
+
+// Returns the oldest plant that's left in this one's chain.
+fn Chains.oldest_with(self, plant: Plant) -> Plant {
+  @members[@chain_of[plant]].last() else panic("a plant stays in its chain until it's placed")
+}
+
+// Sources are placed first, so a plant that's being placed is the oldest in its chain.
+fn Chains.remove(edit self, plant: Plant) { _ = @members[@chain_of[plant]].pop() }
