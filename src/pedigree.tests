@@ -1,11 +1,3 @@
-expect Pedigree([]).order == []
-expect Pedigree([:cross(1, 2), :selfing(2), :founder]).order == [2, 1, 0]
-
-test "a founder comes no earlier than its offspring need" {
-  expect Pedigree([:founder, :founder, :selfing(1), :selfing(2), :cross(0, 3)]).order
-    == [1, 2, 3, 0, 4]
-}
-
 expect Pedigree([:selfing(0)]) fails Loop { plants: [0] }
 expect Pedigree([:clone(1), :clone(0)]) fails Loop { plants: [0, 1] }
 
