@@ -84,8 +84,10 @@ pub fn counted_kinship(outcomes: [List<[Int; 2]>], a: Int, b: Int) -> Text {
   chance(hits, 4 * outcomes.size)
 }
 
-// Renumbers the plants, so that `plant` becomes `number[plant]`.
-pub fn renumbered(origins: [Origin], number: [Plant]) -> List<Origin> {
+// Lists the plants in a random order, and also returns each one's new number.
+pub fn shuffled(edit rng: random.Rng, origins: [Origin]) -> (List<Origin>, List<Plant>) {
+  var number: List<Plant> = List.filled_by(origins.size, plant => Plant(plant))
+  rng.shuffle(edit number)
   var moved = List<Origin>.filled(origins.size, :founder)
   for plant, origin in origins {
     moved[number[plant]] = match origin {
@@ -98,7 +100,7 @@ pub fn renumbered(origins: [Origin], number: [Plant]) -> List<Origin> {
     }
   }
 
-  moved
+  (moved, number)
 }
 
 // ## Larger pedigrees

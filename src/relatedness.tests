@@ -66,10 +66,9 @@ test "every answer matches the model, in whatever order the plants are listed" (
 ) {
   origins = grow(events)
   outcomes = every_inheritance(origins)
-  var number: List<Plant> = List.filled_by(origins.size, plant => Plant(plant))
   var rng = random.new(seed)
-  rng.shuffle(edit number)
-  tree = Pedigree(models.renumbered(origins, number))
+  (moved, number) = models.shuffled(edit rng, origins)
+  tree = Pedigree(moved)
 
   for a, value in inbreeding(tree, number) {
     expect value.text() == models.counted_inbreeding(outcomes, a)

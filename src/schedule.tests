@@ -106,9 +106,8 @@ fn most_in_use(origins: [Origin]) -> Int {
 
 // Plans for the inbreeding of the first `asked` plants, once they've all been shuffled.
 fn pairs_planned(edit rng: random.Rng, origins: [Origin], asked: Size) -> Int {
-  var number: List<Plant> = List.filled_by(origins.size, plant => Plant(plant))
-  rng.shuffle(edit number)
-  tree = Pedigree(models.renumbered(origins, number), :only(number[..asked]))
+  (moved, number) = models.shuffled(edit rng, origins)
+  tree = Pedigree(moved, :only(number[..asked]))
   rows = rows_for(tree, number[..asked].map(plant => Pair.with_itself(plant)))
   rows.sum(row => row.partners.size)
 }
