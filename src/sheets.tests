@@ -1,5 +1,7 @@
-// Writes drawn pedigrees out as files, in all the ways that README.md and NOTES.md allow.
+// Writes drawn pedigrees out as files, in all the ways that README.md and NOTES.md allow, and
+// has slow models of what a file's entries mean.
 import random
+import ./models
 import ./pedigree { Origin }
 
 pub data Entry { name: Text, origin: Text, parents: List<Text>, count: Int = 1 }
@@ -133,6 +135,23 @@ pub fn entries_for(edit rng: random.Rng, origins: [Origin]) -> List<(Int, Entry)
   listed
 }
 
+pub fn drawn_entries(edit rng: random.Rng) -> List<Entry> {
+  size = Size(1 + rng.below(20))
+  origins = models.tangled(edit rng, size)
+  entries_for(edit rng, origins).map(((_, entry)) => entry)
+}
+
+test "drawn files have counts of both kinds, and unknown recurrent parents" {
+  var rng = random.new(1), counted = List<Entry>()
+  for _ in 0..500 {
+    counted.append(drawn_entries(edit rng).filter(entry => entry.count > 2))
+  }
+
+  expect counted.any(entry => entry.origin == "selfing")
+  expect counted.any(entry => entry.origin == "backcross" and entry.parents[1] != "?")
+  expect counted.any(entry => entry.origin == "backcross" and entry.parents[1] == "?")
+}
+
 fn cell(edit rng: random.Rng, text: Str) -> Text {
   is_quoted = text.has(',') or text.has('"') or rng.chance(0.2)
   written: Text = if is_quoted { "\"{text.replace("\"", "\"\"")}\"" } else { text }
@@ -158,4 +177,40 @@ pub fn write(edit rng: random.Rng, entries: [Entry]) -> Sheet {
 
   if rng.chance(0.5) { rows.push("") }
   Sheet { text: rows.join(if rng.chance(0.5) { "\r\n" } else { "\n" }), lines }
+}
+
+// ## Slow models
+
+// Gives each generation within a count a row of its own, and an unknown recurrent parent one too.
+pub fn written_out(entries: [Entry]) -> List<Entry> {
+  var written = List<Entry>()
+  for entry in entries {
+    var parents = copy entry.parents
+    if entry.origin == "backcross" and parents[1] == "?" {
+      parents[1] = "{entry.name} recurrent"
+      written.push(Entry { name: parents[1], origin: "founder", parents: [] })
+    }
+
+    origin: Text = if entry.origin == "backcross" { "cross" } else { entry.origin }
+    for generation in 1..entry.count {
+      name = "{entry.name} generation {generation}"
+      written.push(Entry { name, origin, parents })
+      parents[0] = name
+    }
+
+    written.push(Entry { name: entry.name, origin, parents })
+  }
+
+  written
+}
+
+// Strikes out the plants that have no parent left, again and again. Only a loop outlasts that.
+pub fn has_loop(entries: [Entry]) -> Bool {
+  var left = copy entries
+  for _ in entries {
+    names = left.map(entry => entry.name)
+    left.retain(entry => entry.parents.any(parent => names.has(parent)))
+  }
+
+  not left.is_empty()
 }
