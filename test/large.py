@@ -1,6 +1,9 @@
 #!/usr/bin/env python3
-# Runs the built program, $PROGRAM, on deep and wide pedigrees whose answers are known in closed form,
-# and on drawn ones that are compared with a full table.
+# Runs the built program, $PROGRAM, on pedigrees that are too large for the simulated tests. Each run
+# has a time limit, and there are three kinds of check:
+# - Answers are compared with known ones: a closed form, or a full table for a drawn pedigree.
+# - `mates` with a few candidates is timed against `kinship` for each of them.
+# - An awkward pedigree is timed against an easy twin that has the same answers.
 import os
 import random
 import resource
@@ -40,6 +43,14 @@ def least_related(kinships, top=10):
 
 def line_of(origin, size):
     return [f"p{n},{origin},p{n - 1}" for n in range(1, size + 1)]
+
+
+# A line from the founder p0, in which each row is 100 generations of selfing.
+def selfed_by_counts(size):
+    return ["p0,founder"] + [f"{row},,100" for row in line_of("selfing", size)]
+
+
+# ## Known answers
 
 
 def selfing():
@@ -109,7 +120,7 @@ def many_selfed_lines():
 
 def deep_counts():
     n = 1_000
-    rows = ["p0,founder"] + [f"{row},,100" for row in line_of("selfing", n)]
+    rows = selfed_by_counts(n)
     expected = f"p{n}\t{1 - Fraction(1, 2 ** (100 * n))}\n"
     expect_output("selfed by counts", run(rows, "inbreeding", f"p{n}"), expected)
     rows = ["p0,pure", "elite,pure"] + [f"{row},elite,100" for row in line_of("backcross", n)]
@@ -117,15 +128,111 @@ def deep_counts():
     expect_output("backcrossed by counts", run(rows, "kinship", "p0", f"p{n}"), expected)
 
 
-def one_mate_in_a_deep_line():
-    n = 4_000
-    rows = ["p0,founder"] + [f"{row},,100" for row in line_of("selfing", n)]
-    _, kinship_seconds = timed(rows, "kinship", f"p{n}", "p0")
-    result, seconds = timed(rows, "mates", f"p{n}", "p0")
-    expect_output("one mate", result, "p0\t1/2\n")
-    assert seconds < 2 * kinship_seconds + 1, f"one mate: {seconds} s, against {kinship_seconds} s"
+# Each cycle crosses 40 lines from the cycle before, and selfs each cross's lines five generations.
+# Returns the rows, what `inbreeding` should print, the last cycle's lines and their parents' kinships.
+def breeding_programme():
+    draw = random.Random(1)
+    parents = [f"elite{n}" for n in range(40)]
+    rows = [f"{name},pure" for name in parents]
+    expected = [f"{name}\t1\n" for name in parents]
+    shared = [[Fraction(a == b) for b in parents] for a in parents]
+    for cycle in range(15):
+        lines = []
+        for n in range(6_667):
+            a, b = draw.sample(range(40), 2)
+            name, inbred = f"{cycle}-{n}", 1 - (1 - shared[a][b]) / 32
+            rows += [f"F1 {name},cross,{parents[a]},{parents[b]}", f"{name},selfing,F1 {name},,5"]
+            expected += [f"F1 {name}\t{shared[a][b]}\n", f"{name}\t{inbred}\n"]
+            lines.append((name, a, b, inbred))
+        parent_kinships = shared
+        chosen = draw.sample(lines, 40)
+        parents = [name for name, _, _, _ in chosen]
+        shared = [
+            [
+                (1 + inbred) / 2 if name == other else sum(shared[x][y] for x in (a, b) for y in (c, d)) / 4
+                for other, c, d, _ in chosen
+            ]
+            for name, a, b, inbred in chosen
+        ]
+    return rows, "".join(expected), lines, parent_kinships
 
 
+def programme_inbreeding():
+    rows, expected, _, _ = breeding_programme()
+    expect_output("breeding programme", run(rows, "inbreeding"), expected)
+
+
+# Ranks every plant for the last line. The other lines of its cycle have known answers, and the ten
+# best are compared with what `kinship` says.
+def programme_mates():
+    rows, _, lines, shared = breeding_programme()
+    plant, a, b, _ = lines[-1]
+    ranking = run(rows, "mates", plant, "--top", "1000000")
+    kinships = {name: Fraction(kinship) for name, kinship in (line.split("\t") for line in ranking.stdout.splitlines())}
+    assert kinships.keys() == {row.split(",")[0] for row in rows} - {plant}, "programme: not every plant is a mate"
+    for name, c, d, _ in lines[:-1]:
+        kinships[name] = kinships[f"F1 {name}"] = sum(shared[x][y] for x in (a, b) for y in (c, d)) / 4
+    expect_output("programme, every mate", ranking, least_related(kinships, len(kinships)))
+
+    best = run(rows, "mates", plant)
+    expect_output("programme, ten mates", best, least_related(kinships))
+    for name, kinship in (line.split("\t") for line in best.stdout.splitlines()):
+        expect_output(f"programme, mate {name}", run(rows, "kinship", plant, name), f"{kinship}\n")
+
+
+# Returns the rows of a random pedigree, and the kinship of every two plants as a multiple of 1 / one.
+def tangled(draw, size, reach):
+    one = 4**size
+    rows, table = [], []
+    for n in range(size):
+        origin = draw.choice(["founder", "clone", "selfing"] + ["cross"] * 7) if n else "founder"
+        a, b = (n - 1 - draw.randrange(max(1, min(n, reach))) for _ in range(2))
+        parents = {"founder": [], "cross": [a, b]}.get(origin, [a])
+        rows.append(",".join([f"p{n}", origin] + [f"p{parent}" for parent in parents]))
+        if origin == "founder":
+            shared = [0] * n + [one // 2]
+        else:
+            first, second = table[parents[0]], table[parents[-1]]
+            shared = [(x + y) // 2 for x, y in zip(first, second)]
+            shared.append(first[a] if origin == "clone" else (one + first[parents[-1]]) // 2)
+        for other in range(n):
+            table[other].append(shared[other])
+        table.append(shared)
+    return rows, table, one
+
+
+def drawn_pedigrees():
+    size = 600
+    for reach in 3, 10, 50, size:
+        draw = random.Random(reach)
+        rows, table, one = tangled(draw, size, reach)
+        lines = [f"p{n}\t{Fraction(2 * table[n][n] - one, one)}\n" for n in range(size)]
+        order = draw.sample(range(size), size)
+        rows = [rows[n] for n in order]
+        name = f"drawn, with reach {reach}"
+        expect_output(name, run(rows, "inbreeding"), "".join(lines[n] for n in order))
+        for _ in range(20):
+            a, b = draw.randrange(size), draw.randrange(size)
+            expect_output(name, run(rows, "inbreeding", f"p{a}", f"p{b}"), lines[a] + lines[b])
+            expected = f"{Fraction(table[a][b], one)}\n"
+            expect_output(name, run(rows, "kinship", f"p{a}", f"p{b}"), expected)
+            kinships = {f"p{n}": Fraction(table[a][n], one) for n in range(size) if n != a}
+            expect_output(name, run(rows, "mates", f"p{a}", "--top", str(b + 1)), least_related(kinships, b + 1))
+
+
+def long_loop():
+    n = 100_000
+    result = run([f"p0,clone,p{n}"] + line_of("selfing", n), "inbreeding")
+    expected = ['pedigree: plants.csv:1: "p0" is its own ancestor:', f'  line 1: "p0" comes from "p{n}"']
+    expected += [f'  line {i + 1}: "p{i}" comes from "p{i - 1}"' for i in range(n, 0, -1)]
+    assert (result.returncode, result.stdout) == (1, ""), "long loop: not rejected"
+    assert result.stderr.splitlines() == expected, f"long loop: {result.stderr[:200]}"
+
+
+# ## Mates, timed against kinships
+
+
+# Returns each candidate's kinship, by its name.
 def expect_mates_like_kinships(name, rows, plant, candidates):
     kinships, kinship_seconds = {}, 0
     for candidate in sorted(set(candidates) - {plant}):
@@ -135,12 +242,19 @@ def expect_mates_like_kinships(name, rows, plant, candidates):
     result, seconds = timed(rows, "mates", plant, *candidates)
     expect_output(name, result, least_related(kinships))
     assert seconds < 2 * kinship_seconds + 1, f"{name}: {seconds} s, against {kinship_seconds} s"
+    return kinships
+
+
+def one_mate_in_a_deep_line():
+    n = 4_000
+    kinships = expect_mates_like_kinships("one mate", selfed_by_counts(n), f"p{n}", ["p0"])
+    assert kinships == {"p0": Fraction(1, 2)}, "one mate: wrong kinship"
 
 
 def few_mates():
     # In both of these, a plant's kinship with all the others costs far more than a few pairs do.
     draw, n = random.Random(1), 3_000
-    selfed = ["p0,founder"] + [f"{row},,100" for row in line_of("selfing", n)]
+    selfed = selfed_by_counts(n)
     wide = [f"p{i},founder" for i in range(n)]
     for i in range(n, 20 * n):
         x, y = (n * (i // n - 1) + k for k in draw.sample(range(n), 2))
@@ -155,6 +269,9 @@ def few_mates():
     rows = ["p0,founder", "b0,founder"] + line_of("selfing", 3 * n)
     rows += [f"c{i},selfing,b{i - 1},,5\nb{i},cross,c{i},p{i}" for i in range(1, 3 * n + 1)]
     expect_mates_like_kinships("a mate with ancestors of its own", rows, f"p{3 * n}", [f"b{3 * n}"])
+
+
+# ## Pedigrees, timed against their twins
 
 
 # Both files have the same answers about these plants, and should cost about the same.
@@ -215,101 +332,6 @@ def long_count_after_two_pools():
     expect_like_twin("two pools", twin + ["Z,selfing,a299_0,,100"], twin, "h299_0", crosses[::-1])
 
 
-# Ranks every plant for the last line. `shared` is the kinship of the parents of `lines`, so those
-# lines have known answers. The ten best are compared with what `kinship` says.
-def last_cycle_mates(rows, lines, shared):
-    plant, a, b, _ = lines[-1]
-    ranking = run(rows, "mates", plant, "--top", "1000000")
-    kinships = {name: Fraction(kinship) for name, kinship in (line.split("\t") for line in ranking.stdout.splitlines())}
-    assert kinships.keys() == {row.split(",")[0] for row in rows} - {plant}, "programme: not every plant is a mate"
-    for name, c, d, _ in lines[:-1]:
-        kinships[name] = kinships[f"F1 {name}"] = sum(shared[x][y] for x in (a, b) for y in (c, d)) / 4
-    expect_output("programme, every mate", ranking, least_related(kinships, len(kinships)))
-
-    best = run(rows, "mates", plant)
-    expect_output("programme, ten mates", best, least_related(kinships))
-    for name, kinship in (line.split("\t") for line in best.stdout.splitlines()):
-        expect_output(f"programme, mate {name}", run(rows, "kinship", plant, name), f"{kinship}\n")
-
-
-# Each cycle crosses 40 lines from the cycle before, and selfs each cross's lines five generations.
-def breeding_programme():
-    draw = random.Random(1)
-    parents = [f"elite{n}" for n in range(40)]
-    rows = [f"{name},pure" for name in parents]
-    expected = [f"{name}\t1\n" for name in parents]
-    shared = [[Fraction(a == b) for b in parents] for a in parents]
-    for cycle in range(15):
-        lines = []
-        for n in range(6_667):
-            a, b = draw.sample(range(40), 2)
-            name, inbred = f"{cycle}-{n}", 1 - (1 - shared[a][b]) / 32
-            rows += [f"F1 {name},cross,{parents[a]},{parents[b]}", f"{name},selfing,F1 {name},,5"]
-            expected += [f"F1 {name}\t{shared[a][b]}\n", f"{name}\t{inbred}\n"]
-            lines.append((name, a, b, inbred))
-        if cycle == 14:
-            last_cycle_mates(rows, lines, shared)
-        chosen = draw.sample(lines, 40)
-        parents = [name for name, _, _, _ in chosen]
-        shared = [
-            [
-                (1 + inbred) / 2 if name == other else sum(shared[x][y] for x in (a, b) for y in (c, d)) / 4
-                for other, c, d, _ in chosen
-            ]
-            for name, a, b, inbred in chosen
-        ]
-    expect_output("breeding programme", run(rows, "inbreeding"), "".join(expected))
-
-
-# Returns the rows of a random pedigree, and the kinship of every two plants as a multiple of 1 / one.
-def tangled(draw, size, reach):
-    one = 4**size
-    rows, table = [], []
-    for n in range(size):
-        origin = draw.choice(["founder", "clone", "selfing"] + ["cross"] * 7) if n else "founder"
-        a, b = (n - 1 - draw.randrange(max(1, min(n, reach))) for _ in range(2))
-        parents = {"founder": [], "cross": [a, b]}.get(origin, [a])
-        rows.append(",".join([f"p{n}", origin] + [f"p{parent}" for parent in parents]))
-        if origin == "founder":
-            shared = [0] * n + [one // 2]
-        else:
-            first, second = table[parents[0]], table[parents[-1]]
-            shared = [(x + y) // 2 for x, y in zip(first, second)]
-            shared.append(first[a] if origin == "clone" else (one + first[parents[-1]]) // 2)
-        for other in range(n):
-            table[other].append(shared[other])
-        table.append(shared)
-    return rows, table, one
-
-
-def drawn_pedigrees():
-    size = 600
-    for reach in 3, 10, 50, size:
-        draw = random.Random(reach)
-        rows, table, one = tangled(draw, size, reach)
-        lines = [f"p{n}\t{Fraction(2 * table[n][n] - one, one)}\n" for n in range(size)]
-        order = draw.sample(range(size), size)
-        rows = [rows[n] for n in order]
-        name = f"drawn, with reach {reach}"
-        expect_output(name, run(rows, "inbreeding"), "".join(lines[n] for n in order))
-        for _ in range(20):
-            a, b = draw.randrange(size), draw.randrange(size)
-            expect_output(name, run(rows, "inbreeding", f"p{a}", f"p{b}"), lines[a] + lines[b])
-            expected = f"{Fraction(table[a][b], one)}\n"
-            expect_output(name, run(rows, "kinship", f"p{a}", f"p{b}"), expected)
-            kinships = {f"p{n}": Fraction(table[a][n], one) for n in range(size) if n != a}
-            expect_output(name, run(rows, "mates", f"p{a}", "--top", str(b + 1)), least_related(kinships, b + 1))
-
-
-def long_loop():
-    n = 100_000
-    result = run([f"p0,clone,p{n}"] + line_of("selfing", n), "inbreeding")
-    expected = ['pedigree: plants.csv:1: "p0" is its own ancestor:', f'  line 1: "p0" comes from "p{n}"']
-    expected += [f'  line {i + 1}: "p{i}" comes from "p{i - 1}"' for i in range(n, 0, -1)]
-    assert (result.returncode, result.stdout) == (1, ""), "long loop: not rejected"
-    assert result.stderr.splitlines() == expected, f"long loop: {result.stderr[:200]}"
-
-
 selfing()
 clones()
 full_siblings()
@@ -317,12 +339,13 @@ new_founder_in_each_generation()
 two_lines_that_share_their_founders()
 many_selfed_lines()
 deep_counts()
+programme_inbreeding()
+programme_mates()
+drawn_pedigrees()
+long_loop()
 one_mate_in_a_deep_line()
 few_mates()
 one_line_outlasts_another()
 one_sibling_line_outlasts_another()
 lines_at_different_paces()
 long_count_after_two_pools()
-breeding_programme()
-drawn_pedigrees()
-long_loop()
