@@ -114,13 +114,13 @@ type Candidate { name: Name, slot: Size }
 fn find_kinships(
   listed: Records,
   plant: Name,
-  names: [Name],
+  take names: List<Name>,
   method: Method,
 ) -> (List<Candidate>, List<Fraction>) {
   proved require listed.plants.has(plant), names.all(name => listed.plants.has(name))
-  claim result.0.size == names.size
+  claim result.0.size == old names.size
   claim every at, each in result.0 {
-    each.name == names[at]
+    each.name == (old names)[at]
       and each.slot < result.1.size
       and result.1[each.slot].value().equals(kinship(listed, plant, each.name))
   }
@@ -131,10 +131,11 @@ fn find_kinships(
       List.filled_by(names.size, at => Candidate { name: names[at], slot: at }),
       names.map(name => relatedness.kinship(listed.tree, own, listed.plants[name])),
     )
-    :all_at_once => (
-      names.map(name => Candidate { name, slot: listed.plants[name] }),
-      relatedness.kinship_with_all(listed.tree, own),
-    )
+    :all_at_once => {
+      candidates = names.map(name => Candidate { name, slot: listed.plants[name] })
+      drop(names)  // There may be as many as there are plants, and the pass needs the memory.
+      (candidates, relatedness.kinship_with_all(listed.tree, own))
+    }
   }
 }
 
