@@ -89,7 +89,6 @@ pub fn least_related(
     (a, b) = (ranked[earlier], ranked[later])
     (with_a, with_b) = (kinship(listed, plant, a.name), kinship(listed, plant, b.name))
     ratio.order_of_equals(kinships[a.slot].value(), kinships[b.slot].value(), with_a, with_b)
-    ratio.order_of_equals(kinships[b.slot].value(), kinships[a.slot].value(), with_b, with_a)
   }
 
   prove every name in candidates { name == plant or ranked.any(each => each.name == name) }

@@ -31,7 +31,7 @@ pub fn narrow_order(ancestry: Ancestry, needed: [Bool]) -> List<Plant> {
 
 type Schedule {
   sources: read Graph,
-  offspring: Graph,  // Each plant's that are needed, with the deepest first
+  offspring: Graph,  // Each plant's needed offspring, with the deepest first
   chains: Chains,
   is_placed: List<Bool>,
   waiting: List<Size>,       // How many of each plant's offspring aren't placed yet
@@ -129,7 +129,7 @@ fn Schedule.place(edit self, plant: Plant) {
 fn Schedule.first_ready(self, goal: Plant) -> Plant {
   var wanted = goal
   loop {
-    oldest = @chains.oldest_with(wanted)
+    oldest = @chains.oldest_in_chain_of(wanted)
     wanted = @unplaced_source(oldest) else return oldest
   }
 }
@@ -158,8 +158,7 @@ fn Schedule.deepest_waiting(edit self, plant: Plant) -> Plant? {
 // would make a far goal slow.
 type Chains { members: List<List<Plant>>, chain_of: List<Size> }
 
-// Starts a chain at each deepest plant that has none, and follows its deepest sources that are
-// left.
+// Each chain starts at the deepest plant that has none yet, and goes back as far as it can.
 fn Chains.new(ancestry: Ancestry, needed: [Bool]) -> Chains {
   size = ancestry.deepest_first.size
   var members = List<List<Plant>>(), chain_of = List<Size>.filled(size, 0)
@@ -181,8 +180,7 @@ fn Chains.new(ancestry: Ancestry, needed: [Bool]) -> Chains {
   Chains { members, chain_of }
 }
 
-// Returns the oldest plant that's left in this one's chain.
-fn Chains.oldest_with(self, plant: Plant) -> Plant {
+fn Chains.oldest_in_chain_of(self, plant: Plant) -> Plant {
   @members[@chain_of[plant]].last() else panic("a plant stays in its chain until it's placed")
 }
 

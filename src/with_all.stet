@@ -41,6 +41,7 @@ pub fn kinship_with_all(tree: Pedigree, plant: Plant) -> List<Fraction> {
     values[next] = value
   }
 
+  // The loop has each pair the other way around.
   prove every other in 0..values.size {
     genetics.kinship(tree, plant, other) == genetics.kinship(tree, other, plant)
   } by {
@@ -93,7 +94,6 @@ fn extras(tree: Pedigree, plant: Plant) -> List<Fraction> {
   spec given = values
   var wanted = List<Pair>()
   for other, share in values {
-    invariant every pair in wanted { pair.is_in(tree) }
     invariant every done in 0..other {
       values[done].is_zero()
         or every parent in tree.origins[done].sources() { wanted.has(Pair.with_itself(parent)) }
@@ -105,7 +105,7 @@ fn extras(tree: Pedigree, plant: Plant) -> List<Fraction> {
 
   known = Table.filled(tree, wanted)
   for next in 0..values.size {
-    invariant values.size == given.size
+    // The shares are turned into extras, one at a time.
     invariant every other in next..values.size { identical(values[other], given[other]) }
     invariant every other in 0..next {
       values[other].value().equals(colleau.extra(tree, plant, other))
@@ -114,7 +114,6 @@ fn extras(tree: Pedigree, plant: Plant) -> List<Fraction> {
 
     if values[next].is_zero() { continue }
     variance = known.variance(tree, next)
-    prove values[next].exponent <= max_share_exponent(tree)
     value = values[next].times(variance)
     proof ratio.times_of_equals(
       value.value(),
