@@ -1,7 +1,21 @@
 # pedigree
 
-A command that computes kinship and inbreeding coefficients from a plant pedigree, as exact
-fractions in lowest terms. Build it with `stet release -o out/pedigree`.
+`pedigree` is a command for plant breeders. It reads a file that says which plant came from which,
+and tells you how inbred your lines are, how closely two plants are related, and which partners would
+give the least inbred seedlings. It handles selfing, backcrosses, doubled haploids and clones, and
+every answer is an exact fraction in lowest terms.
+
+Each plant is taken to have two copies of every gene.
+- The **kinship** of two plants is the chance that a copy drawn at random from each descends from the
+  same ancestral copy. It's 0 for unrelated plants, and 1/4 for full siblings whose parents are
+  unrelated and not inbred.
+- A plant's **inbreeding** is the chance that its own two copies descend from the same one. For a
+  seedling, that's the kinship of its parents. It's 0 for a cross of unrelated plants, and 1 for a
+  pure line.
+
+## Running it
+Build the command with `stet release -o out/pedigree`, and try it on [example.csv](example.csv).
+There, F1 is a cross of Gala and Red Delicious, and F2 and F3 come from it by selfing.
 
     $ out/pedigree kinship example.csv F3 "Red Delicious"
     1/4
@@ -14,8 +28,10 @@ fractions in lowest terms. Build it with `stet release -o out/pedigree`.
     Gala	1/4
     Red Delicious	1/4
 
-`inbreeding` prints a name, a tab and a fraction on each line. With no names, it prints every plant,
-in the file's order. Write `-` for the file to read standard input.
+`kinship FILE PLANT OTHER` prints the kinship of two plants.
+
+`inbreeding FILE [PLANTS...]` prints a name, a tab and that plant's inbreeding on each line. With no
+names, it prints every plant, in the file's order.
 
 `mates FILE PLANT [CANDIDATES...] [--top N]` finds the partners that would give the least inbred
 seedlings. It prints the N candidates that have the lowest kinship with PLANT, lowest first, each
@@ -25,9 +41,12 @@ with a tab and that kinship. Candidates that tie go by name.
 - N is a whole number from 1 to 1000000, and is 10 if it's left out. With fewer candidates, all of
   them are printed, and with none, nothing is.
 
+Write `-` as the FILE to read standard input. The exit code is 1 for a mistake in the pedigree or a
+name that isn't in it, 2 for a wrong command line or a file that can't be read, and 101 if the answers
+couldn't be written.
+
 ## The pedigree file
-It's CSV in UTF-8, as a spreadsheet exports it, with a row for each plant, in any order. See
-[example.csv](example.csv).
+The file is CSV in UTF-8, as a spreadsheet exports it. It has a row for each plant, in any order.
 
 | Row | The plant is |
 |-|-|
@@ -60,7 +79,7 @@ It's CSV in UTF-8, as a spreadsheet exports it, with a row for each plant, in an
 - **A file that's cut short in its last row may go unnoticed,** since that row needs no line end.
   `X,selfing,A,,5` is still a row without its `5`, and gives another number.
 
-Three backcrosses to a pure line, and then three generations of selfing:
+This example has three backcrosses to a pure line, and then three generations of selfing:
 
     $ printf 'Elite,pure\nF1,cross,Elite,?\nBC3,backcross,F1,Elite,3\nBC3F4,selfing,BC3,,3\n' |
         out/pedigree inbreeding - BC3 BC3F4
@@ -74,9 +93,6 @@ A plant that's its own ancestor is rejected, with the loop:
       line 1: "A" comes from "B"
       line 2: "B" comes from "A"
 
-The exit code is 1 for a mistake in the pedigree or a name that isn't in it, 2 for a wrong command
-line or a file that can't be read, and 101 if the answers couldn't be written.
-
 ### Headers
 - The first row may be a header, which is known by `origin` in its second column.
 - A header is refused if a row seems to have run into it: if any title but the first is just an
@@ -87,66 +103,43 @@ line or a file that can't be read, and 101 if the answers couldn't be written.
 - **Titles never reorder the columns.** Cells are always read as in the table above. A header whose
   third title begins with `recurrent`, in any case, is refused, since that parent goes in the fourth.
 
-## Speed
-Only the pairs of plants that an answer depends on are worked out, once each, and their numbers are
-dropped after their last use. Many pairs with no founder in common are skipped. At worst, the work
-is the number of plants times the number that are *in use* at once, and a number can grow by a bit
-or two with each generation. A plant is in use from its first offspring to its last, so a pedigree
-with only two plants in each generation is still wide if it comes back to thousands of old ones.
-Each generation within a count costs about as much as a plant with a row of its own.
-
-The command chooses its own order of work, to keep few of the asked plants' ancestors in use. So it
-doesn't matter how the rows are listed, or whether one line outlasts another or goes at another pace.
-That choice is a heuristic, and **one narrow shape is known to remain slow:** long side lines, with
-two or more plants in each generation, that branch off all along a line and are crossed together at
-their ends. They could be taken one at a time, but many are worked on at once.
+## Speed and limits
+A breeding programme of 100,000 lines takes seconds. The command sets no limit on size, so a large
+enough pedigree runs out of memory. These costs are approximate.
 
 | Pedigree | Question | Time | Memory |
 |-|-|-|-|
+| 100,000 lines, each selfed 5 generations, from a few dozen parents in each of 15 cycles | every inbreeding, or a plant's ten best mates | 1 s | 180 MB |
+| the same, selfed 100 generations | every inbreeding | 6 s | 2.2 GB |
 | 100,000 generations of selfing | the last one's inbreeding | 0.2 s | 40 MB |
-| 40,000 generations of selfing | every inbreeding | 8 s | 220 MB |
-| 100,000 lines, each selfed 5 generations in one row, with 48 parents in each of 15 cycles | every inbreeding | 0.7 s | 180 MB |
-| the same, selfed 100 generations | every inbreeding | 5 s | 2.2 GB |
-| a line that's selfed 40,000 generations, and crossed into another in every fifth | the other's last inbreeding | 0.1 s | 20 MB |
-| two pools of 100, test-crossed for 300 generations, with one plant then selfed 100 more | every inbreeding | 2 s | 100 MB |
-| 300 side lines as above, each of 300 generations of full siblings | every inbreeding | 5 s | 330 MB |
-| the same, each of 600 generations | every inbreeding | 27 s | 1.2 GB |
-| 1,000 generations of 100 random crosses | every inbreeding | 2 s | 90 MB |
-| 30 generations of 1,000 random crosses | every inbreeding | 7 s | 180 MB |
-| 30 generations of 10,000 crosses, among 200 parents each | every inbreeding | 0.7 s | 150 MB |
-| 10 generations of 10,000 random crosses | one inbreeding | 0.1 s | 50 MB |
-| the same | every inbreeding | 2 min | 2.3 GB |
-| two lines that take in the same 100,000 founders, in opposite orders | every inbreeding | 0.4 s | 130 MB |
-| the same, with 8,000 founders | the kinship of the lines' ends | 2 s | 260 MB |
-| the same, with 32,000 founders in a random order | every inbreeding | 10 s | 1.4 GB |
-| the same, with 8,000 half siblings in place of founders | every inbreeding | 19 s | 2.6 GB |
+| the same | the last one's ten best mates | 3 s | 660 MB |
+| 30 generations of 1,000 random crosses | every inbreeding | 10 s | 180 MB |
+| 10 generations of 10,000 random crosses | every inbreeding | 2 min | 2.3 GB |
 
-The last three take about four times the memory, and at least four times as long, at twice the size,
-as does printing every generation of a selfed line. Doubling the parents in each generation does
-about the same. The command sets no limit, so a large enough pedigree runs out of memory.
+- **Width costs more than depth.** A plant is *in use* from its first offspring to its last. At worst,
+  the work is the number of plants times the number in use at once, so twice the parents in each
+  generation can take four times the time and memory, or more. A pedigree with only two plants in
+  each generation is still wide if it comes back to thousands of old ones.
+- It's quicker to ask for the inbreeding of a few plants than of all, since only their ancestors are
+  traced. The order of the rows doesn't matter, and each generation within a count costs about as
+  much as a row.
+- Fractions get longer with each generation, so printing every generation of a line that's twice as
+  deep takes at least four times as long.
+- **One narrow shape is known to be slow:** long side lines, with two or more plants in each
+  generation, that branch off all along a line and are crossed together at their ends. With 300 such
+  lines of 600 generations, every inbreeding takes 27 s and 1.2 GB.
+- With up to ten candidates, `mates` costs about what running `kinship` for each in turn would.
+- **With more candidates, or none named, `mates` can take a lot of memory,** since it holds a number
+  for every plant. A line that's twice as deep can take four times as much, and 400,000 generations
+  of selfing take over 4 GB. But where one `kinship` takes seconds, as among random crosses, this way
+  is quicker than naming ten.
 
-With up to ten candidates, `mates` costs about what running `kinship` for each in turn would.
-
-With more, or with none named, it works out the inbreeding of PLANT's ancestors, and then its kinship
-with every plant in a few steps for each. It holds all of those numbers at once, so a line that's
-twice as deep can take four times the memory, and 400,000 generations of selfing take over 4 GB. But
-where one `kinship` takes seconds, as among random crosses, this way is quicker than naming ten.
-
-| Pedigree, asked for the ten best mates of its last plant | Time | Memory |
-|-|-|-|
-| the 100,000 lines above, selfed 5 generations | 0.8 s | 150 MB |
-| the same, selfed 100 generations | 9 s | 2.1 GB |
-| 100,000 generations of selfing | 3 s | 660 MB |
-| 100,000 generations of backcrossing | 8 s | 640 MB |
-| 100,000 generations, each a cross of the two before | 16 s | 1.8 GB |
-| 1,000 generations of 100 random crosses | 3 s | 110 MB |
-| 30 generations of 1,000 random crosses | 12 s | 180 MB |
-
-## What's proved
+## What's proved, and what's only tested
 The proofs begin once the text has been split into rows of cells, and end at the lines that are
 printed. They rely on the claims of Stet's own libraries, and on there being enough memory.
 
-Reading ([src/meaning.stet](src/meaning.stet) says what the rows mean):
+These things are proved about reading the file. [src/meaning.stet](src/meaning.stet) says what the
+rows mean.
 - A row is accepted just if it's one of the kinds above, with a name and any count that are
   allowed.
 - Each plant has its row's origin and the parents that its row names. Each `?` is a founder of its
@@ -156,7 +149,7 @@ Reading ([src/meaning.stet](src/meaning.stet) says what the rows mean):
   its own ancestor. The message is about a mistake that's really there. For a loop, each line has
   the right names and its row's line number, and each plant's row does name the next as a parent.
 
-Answers:
+These are proved about the answers:
 - `kinship` and `inbreeding` print one answer for each question, about the plants that were named,
   and nothing else. `mates` prints a line for each mate that it chose, and nothing else. A run
   that's refused prints none, and doesn't exit with 0.
@@ -182,18 +175,36 @@ The proofs rely on three things that are checked on every run: that plants are w
 parents, that pairs which are skipped as unrelated have no founder in common, and that a loop that
 was found is real. If a check failed, the command would crash, and not give a wrong answer.
 
-Only tested:
-- That those checks always pass, that choosing the order of work ends, and that neither it, reading a
-  file nor printing an answer crashes.
-- That the recurrence gives the chance of shared descent. Small pedigrees, with every kind of row,
-  are compared with a count over every way that their genes could be inherited.
-- Opening the right file, splitting it into cells, counting its lines, and skipping spaces, blank
-  rows and the header, and which headers are refused. Drawn pedigrees are written as shuffled files,
-  with and without mistakes, and run through each command.
-- Which spellings are the same name. The proofs take that from [src/name.stet](src/name.stet).
-- The command line, with N's range and default, which exit code a refusal has, the wording of the
-  other messages, and that a message reaches standard error.
-- Speed. [test/large.py](test/large.py) runs pedigrees of up to 100,000 generations and a programme
-  of 100,000 lines under a time limit, and drawn ones of 600 plants. It times uneven lines against
-  even ones, and a few mates against their kinships. [src/plan.tests](src/plan.tests) counts the
-  pairs that drawn narrow pedigrees need. Memory is only measured by hand.
+The rest is only tested:
+- The tests show that those three checks pass, that choosing the order of work ends, and that neither
+  it, reading a file nor printing an answer crashes.
+- They show that the recurrence gives the chance of shared descent. Small pedigrees, with every kind
+  of row, are compared with a count over every way that their genes could be inherited.
+- They cover opening the right file, splitting it into cells, counting its lines, skipping spaces,
+  blank rows and the header, and which headers are refused. Drawn pedigrees are written as shuffled
+  files, with and without mistakes, and run through each command.
+- They check which spellings are the same name. The proofs take that from
+  [src/name.stet](src/name.stet).
+- They cover the command line, with N's range and default, which exit code a refusal has, the wording
+  of the other messages, and that a message reaches standard error.
+- They check speed. [test/large.py](test/large.py) runs large pedigrees under a time limit, and times
+  uneven lines against even ones, and a few mates against their kinships.
+  [src/schedule.tests](src/schedule.tests) counts the pairs that drawn narrow pedigrees need. Memory
+  is only measured by hand.
+
+## Where things are
+[NOTES.md](NOTES.md) has the rules that must always hold, and the finer ones that aren't given here.
+To check a change, run `stet prove --thorough` and then `stet test --thorough --scripts`. The code is
+in `src/`:
+- `main` runs the commands, and `mates` ranks candidates. `selection` says which plants are meant.
+- `cells` and `header` split the file, and `row` checks each row. `records` builds the tree, and
+  `messages` words the mistakes that it finds. `name` and `mistake` hold types that they share.
+- `pedigree` is the tree. With the help of `ancestry`, `schedule` chooses the order of work, and
+  `spans` spots unrelated plants.
+- `plan` finds the pairs that an answer depends on, and `relatedness` works them out with `fraction`.
+  `with_all` finds one plant's kinship with all the others.
+- Nine files are only for proofs, and none of their code runs. `genetics`, `meaning` and `ratio` define
+  what's claimed. `colleau`, `inbred_lines`, `loops`, `renumbering`, `row_order` and `written_out`
+  prove what follows.
+- A module's tests are in its `.tests` file. `drawn_files.tests` runs the commands on drawn pedigrees,
+  which `models.tests` and `sheets.tests` draw and have slow models of.
